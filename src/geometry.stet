@@ -1,0 +1,94 @@
+// Points and upright rectangles. x runs to the right, and y runs upward.
+
+pub data Point { x: Int, y: Int }
+
+// Covers the points with left <= x < right and bottom <= y < top, so it's never empty, and two
+// rectangles that only touch have no point in common.
+pub data Rect { left: Int, bottom: Int, right: Int, top: Int } where left < right and bottom < top
+
+pub fn Rect.new(x: Int, y: Int, width: Int, height: Int) -> Rect {
+  require width > 0 and height > 0
+
+  Rect { left: x, bottom: y, right: x + width, top: y + height }
+}
+
+pub fn Rect.width(self) -> Int { @right - @left }
+pub fn Rect.height(self) -> Int { @top - @bottom }
+pub fn Rect.area(self) -> Int { @width() * @height() }
+
+pub fn Rect.has(self, point: Point) -> Bool {
+  @left <= point.x < @right and @bottom <= point.y < @top
+}
+
+pub fn Rect.overlaps(self, other: Rect) -> Bool {
+  @left < other.right and other.left < @right and @bottom < other.top and other.bottom < @top
+}
+
+pub fn Rect.intersection(self, other: Rect) -> Rect? {
+  if not @overlaps(other) { return none }
+
+  Rect {
+    left: max(@left, other.left),
+    bottom: max(@bottom, other.bottom),
+    right: min(@right, other.right),
+    top: min(@top, other.top),
+  }
+}
+
+pub spec fn covers(rect: Rect, point: Point) -> Bool {
+  rect.left <= point.x < rect.right and rect.bottom <= point.y < rect.top
+}
+
+// The number of rectangles that cover the point.
+pub spec fn layers(rects: [Rect], point: Point) -> Int { rects.count(rect => covers(rect, point)) }
+
+fn Rect.without_one(self, hole: Rect) -> List<Rect> {
+  claim every point: Point {
+    layers(result, point) == if covers(self, point) and not covers(hole, point) { 1 } else { 0 }
+  }
+
+  lost = @intersection(hole) else return [self]
+  var parts = List<Rect>()
+  if @bottom < lost.bottom { parts.push(Rect { ..self, top: lost.bottom }) }
+  if @left < lost.left { parts.push(Rect { ..lost, left: @left, right: lost.left }) }
+  if lost.right < @right { parts.push(Rect { ..lost, left: lost.right, right: @right }) }
+  if lost.top < @top { parts.push(Rect { ..self, bottom: lost.top }) }
+  parts
+}
+
+fn each_without(rects: [Rect], hole: Rect) -> List<Rect> {
+  claim every point: Point {
+    layers(result, point) == if covers(hole, point) { 0 } else { layers(rects, point) }
+  }
+
+  var parts = List<Rect>()
+  for at, rect in rects {
+    invariant every point: Point {
+      layers(parts, point) == if covers(hole, point) { 0 } else { layers(rects[..at], point) }
+    }
+
+    if rect.overlaps(hole) { parts.append(rect.without_one(hole)) } else { parts.push(rect) }
+  }
+
+  parts
+}
+
+// Returns what's left when the holes are cut out. They may overlap each other, or stick out.
+pub fn Rect.without(self, holes: [Rect]) -> List<Rect> {
+  // Each point that's in no hole is kept exactly once, and nothing else is.
+  claim every point: Point {
+    layers(result, point) == if covers(self, point) and layers(holes, point) == 0 { 1 } else { 0 }
+  }
+
+  var parts: List<Rect> = [self]
+  for at, hole in holes {
+    invariant every point: Point {
+      layers(parts, point)
+        == if covers(self, point) and layers(holes[..at], point) == 0 { 1 } else { 0 }
+    }
+
+    if @overlaps(hole) { parts = each_without(parts, hole) }
+  }
+
+  parts
+}
