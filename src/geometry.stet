@@ -16,6 +16,17 @@ pub fn Rect.width(self) -> Int { @right - @left }
 pub fn Rect.height(self) -> Int { @top - @bottom }
 pub fn Rect.area(self) -> Int { @width() * @height() }
 
+pub fn Rect.moved(self, by: Point) -> Rect {
+  Rect { left: @left + by.x, bottom: @bottom + by.y, right: @right + by.x, top: @top + by.y }
+}
+
+// Swaps x with y, so that code that's written for one direction can serve the other.
+pub fn Point.transposed(self) -> Point { Point { x: @y, y: @x } }
+
+pub fn Rect.transposed(self) -> Rect {
+  Rect { left: @bottom, bottom: @left, right: @top, top: @right }
+}
+
 pub fn Rect.has(self, point: Point) -> Bool {
   @left <= point.x < @right and @bottom <= point.y < @top
 }
