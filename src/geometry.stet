@@ -12,6 +12,7 @@ pub fn Rect.new(x: Int, y: Int, width: Int, height: Int) -> Rect {
   Rect { left: x, bottom: y, right: x + width, top: y + height }
 }
 
+pub fn Rect.origin(self) -> Point { Point { x: @left, y: @bottom } }
 pub fn Rect.width(self) -> Int { @right - @left }
 pub fn Rect.height(self) -> Int { @top - @bottom }
 pub fn Rect.area(self) -> Int { @width() * @height() }
@@ -27,8 +28,24 @@ pub fn Rect.transposed(self) -> Rect {
   Rect { left: @bottom, bottom: @left, right: @top, top: @right }
 }
 
-pub fn Rect.has(self, point: Point) -> Bool {
-  @left <= point.x < @right and @bottom <= point.y < @top
+pub fn Rect.grown(self, margin: Int) -> Rect {
+  Rect {
+    left: @left - margin,
+    bottom: @bottom - margin,
+    right: @right + margin,
+    top: @top + margin,
+  }
+}
+
+pub fn Rect.contains(self, other: Rect) -> Bool {
+  @left <= other.left and other.right <= @right and @bottom <= other.bottom and other.top <= @top
+}
+
+// Whether the two share a length of edge. A shared corner isn't enough.
+pub fn Rect.touches(self, other: Rect) -> Bool {
+  shared_width = min(@right, other.right) - max(@left, other.left)
+  shared_height = min(@top, other.top) - max(@bottom, other.bottom)
+  (shared_width == 0 and shared_height > 0) or (shared_height == 0 and shared_width > 0)
 }
 
 pub fn Rect.overlaps(self, other: Rect) -> Bool {
@@ -44,6 +61,23 @@ pub fn Rect.intersection(self, other: Rect) -> Rect? {
     right: min(@right, other.right),
     top: min(@top, other.top),
   }
+}
+
+// Returns the smallest rectangle that contains them all.
+pub fn bounds(rects: [Rect]) -> Rect {
+  require not rects.is_empty()
+
+  var outline = rects[0]
+  for rect in rects {
+    outline = Rect {
+      left: min(outline.left, rect.left),
+      bottom: min(outline.bottom, rect.bottom),
+      right: max(outline.right, rect.right),
+      top: max(outline.top, rect.top),
+    }
+  }
+
+  outline
 }
 
 pub spec fn covers(rect: Rect, point: Point) -> Bool {
