@@ -3,6 +3,7 @@ import random
 import ./geometry { Point, Rect }
 import ./pattern { Pattern }
 import ./repeat { Repeat }
+import ./wall { Limits, Wall }
 
 pub data Drawing {
   repeat: Repeat,
@@ -69,6 +70,32 @@ pub fn drawing(edit rng: random.Rng) -> Drawing {
   sample.pieces = sample.stones_on(panel).filter_map(stone => stone.intersection(panel))
   rng.shuffle(edit sample.pieces)
   sample
+}
+
+// The openings may be narrower than a stone, and may touch each other or the wall's edges.
+pub fn wall_with_openings(edit rng: random.Rng) -> Wall {
+  (width, height) = (1 + rng.below(22), 1 + rng.below(18))
+  var sample =
+    Wall(width, height, Limits { sliver: 1 + rng.below(5), longest_joint: 2 + rng.below(14) })
+  for _ in 0..rng.below(6) {
+    opening = Rect(rng.below(width), rng.below(height), 1 + rng.below(8), 1 + rng.below(8))
+    if sample.face.contains(opening) and not sample.openings.any(other => other.overlaps(opening)) {
+      sample.add_opening(opening)
+    }
+  }
+
+  sample
+}
+
+pub data Job { drawing: Drawing, wall: Wall, offset: Point }
+
+pub fn job(seed: u32) -> Job {
+  var rng = random.new(seed)
+  Job {
+    drawing: drawing(edit rng),
+    wall: wall_with_openings(edit rng),
+    offset: Point { x: rng.below(12) - 3, y: rng.below(12) - 3 },
+  }
 }
 
 pub fn in_order(rects: [Rect]) -> List<Rect> {
