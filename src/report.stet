@@ -1,0 +1,58 @@
+// Writes what the command prints.
+import unicode
+import ./cutting_list { Item, Shape, cutting_list }
+import ./layout { Layout }
+import ./length { point_text, size_text }
+import ./pattern { Pattern }
+import ./wall { Wall }
+
+pub data Report { units: Text, pattern: Pattern, wall: Wall, layout: Layout, items: List<Item> }
+
+pub fn Report.new(units: Str, pattern: Pattern, wall: Wall, take layout: Layout) -> Report {
+  items = cutting_list(layout.pieces, wall.limits.sliver)
+  Report { units, pattern, wall, layout, items }
+}
+
+pub fn Report.text(self) -> Text { [@summary(), @cutting_table()].join("\n") }
+
+fn Report.summary(self) -> Text {
+  stones = counted(@pattern.stones.size, "stone")
+  drawn = counted(@pattern.pieces.size, "piece")
+  whole = @count(shape => shape.cut_from is none)
+  cut = @count(shape => shape.cut_from is not none)
+  slivers = counted(@count(shape => shape.is_sliver), "sliver")
+  """
+    Pattern  {size_text(@pattern.repeat.panel())} {@units}, {stones} drawn as {drawn}
+    Wall     {size_text(@wall.face)} {@units}, {counted(@wall.openings.size, "opening")}
+    Offset   {point_text(@layout.offset)}
+    Stones   {whole + cut}: {whole} whole and {cut} cut, with {slivers}
+
+    """
+}
+
+fn Report.count(self, is_counted: fn(Shape) -> Bool) -> Int {
+  @items.sum(item => if is_counted(item.shape) { item.count } else { 0 })
+}
+
+fn Report.cutting_table(self) -> Text {
+  var rows: List<List<Text>> = [["Count", "Width", "Height", "Cut from", "Notes"]]
+  for item in @items {
+    shape = item.shape
+    var notes =
+      shape.notches.map(notch => "notch {size_text(notch)} at {point_text(notch.origin())}")
+    if shape.is_sliver { notes.insert(0, "SLIVER") }
+    rows.push([
+      "{item.count}",
+      length.text(shape.outline.width()),
+      length.text(shape.outline.height()),
+      shape.cut_from.map(stone => size_text(stone)) else "whole",
+      notes.join("; "),
+    ])
+  }
+
+  "Cutting list ({@units})\n" + unicode.format_table(rows, [:right, :right, :right])
+}
+
+fn counted(count: Int, noun: Str) -> Text {
+  if count == 1 { "1 {noun}" } else { "{count} {noun}s" }
+}
