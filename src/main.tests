@@ -44,9 +44,28 @@ test "prints the whole report" with scenarios {
         2    100     140  290 x 140
         1     40     140  290 x 140  SLIVER
 
+    Area (square mm)
+    Stone     328800
+    Mortar     27200
+    Openings   40000
+    Wall      396000
+
     """
   with_tool(() => {
     expect run_command("bond shed --offset 0 0") == CommandResult { stdout: expected }
+  })
+}
+
+test "fractions of a unit stay exact, even on the largest wall" with scenarios {
+  with_tool(() => {
+    write_file("p", "units in\npanel 500000 1000000\nmortar 0.001\npiece 0 0 499999.999 999999.999")
+    write_file("w", "units in\nwall 1000000 1000000\nsliver 1\nlongest-joint 1000000")
+    expect run_command("p w --offset 0 0").stdout.contains("""
+      Stone     999999997000.000002
+      Mortar            2999.999998
+      Openings                    0
+      Wall            1000000000000
+      """)
   })
 }
 

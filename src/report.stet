@@ -1,19 +1,28 @@
 // Writes what the command prints.
 import unicode
+import ./areas { Areas }
 import ./cutting_list { Item, Shape, cutting_list }
 import ./layout { Layout }
-import ./length { point_text, size_text }
+import ./length { area_text, point_text, size_text }
 import ./pattern { Pattern }
 import ./wall { Wall }
 
-pub data Report { units: Text, pattern: Pattern, wall: Wall, layout: Layout, items: List<Item> }
+pub data Report {
+  units: Text,
+  pattern: Pattern,
+  wall: Wall,
+  layout: Layout,
+  items: List<Item>,
+  areas: Areas,
+}
 
 pub fn Report.new(units: Str, pattern: Pattern, wall: Wall, take layout: Layout) -> Report {
   items = cutting_list(layout.pieces, wall.limits.sliver)
-  Report { units, pattern, wall, layout, items }
+  areas = Areas.measure(wall, items, layout.mortar)
+  Report { units, pattern, wall, layout, items, areas }
 }
 
-pub fn Report.text(self) -> Text { [@summary(), @cutting_table()].join("\n") }
+pub fn Report.text(self) -> Text { [@summary(), @cutting_table(), @area_table()].join("\n") }
 
 fn Report.summary(self) -> Text {
   stones = counted(@pattern.stones.size, "stone")
@@ -51,6 +60,17 @@ fn Report.cutting_table(self) -> Text {
   }
 
   "Cutting list ({@units})\n" + unicode.format_table(rows, [:right, :right, :right])
+}
+
+fn Report.area_table(self) -> Text {
+  rows: List<List<Text>> = [
+    ["Stone", area_text(@areas.stone)],
+    ["Mortar", area_text(@areas.mortar)],
+    ["Openings", area_text(@areas.openings)],
+    ["Wall", area_text(@wall.face.area())],
+  ]
+
+  "Area (square {@units})\n" + unicode.format_table(rows, [:left, :right])
 }
 
 fn counted(count: Int, noun: Str) -> Text {
