@@ -1,4 +1,6 @@
 // stonelist PATTERN WALL [--offset X Y]
+//
+// Exits with 1 if the wall has bad joints, 2 if the input is refused, and 3 if output was lost.
 import cli
 import io
 import system
@@ -55,5 +57,5 @@ fn main() -> u8 {
     return io.report(3, "stonelist: the output is incomplete: {e}")
   }
 
-  0
+  if planned.has_bad_joints() { 1 } else { 0 }
 }

@@ -50,9 +50,27 @@ test "prints the whole report" with scenarios {
     Openings   40000
     Wall      396000
 
+    Vertical joints longer than 200 mm: none
+
     """
   with_tool(() => {
     expect run_command("bond shed --offset 0 0") == CommandResult { stdout: expected }
+  })
+}
+
+test "bad joints are listed after the cutting list, and the exit code is 1" with scenarios {
+  with_tool(() => {
+    write_file("stacked", bond.replace("shift right 150", ""))
+    stacked = run_command("stacked shed --offset 20 0")
+    expect stacked.exit_code == 1 and stacked.stdout.contains("Cutting list")
+    expect stacked.stdout.ends_with("""
+      Vertical joints longer than 200 mm: 3
+      Length  Foot on the wall  In the panel
+      440     170, 0            190, 0
+      240     470, 200          190, 50
+      440     770, 0            190, 0
+
+      """)
   })
 }
 

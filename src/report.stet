@@ -2,6 +2,8 @@
 import unicode
 import ./areas { Areas }
 import ./cutting_list { Item, Shape, cutting_list }
+import ./geometry { Point, Rect }
+import ./joints { long_joints }
 import ./layout { Layout }
 import ./length { area_text, point_text, size_text }
 import ./pattern { Pattern }
@@ -14,15 +16,21 @@ pub data Report {
   layout: Layout,
   items: List<Item>,
   areas: Areas,
+  long_joints: List<Rect>,
 }
 
 pub fn Report.new(units: Str, pattern: Pattern, wall: Wall, take layout: Layout) -> Report {
   items = cutting_list(layout.pieces, wall.limits.sliver)
   areas = Areas.measure(wall, items, layout.mortar)
-  Report { units, pattern, wall, layout, items, areas }
+  long = long_joints(layout.mortar, wall.limits.longest_joint)
+  Report { units, pattern, wall, layout, items, areas, long_joints: long }
 }
 
-pub fn Report.text(self) -> Text { [@summary(), @cutting_table(), @area_table()].join("\n") }
+pub fn Report.has_bad_joints(self) -> Bool { not @long_joints.is_empty() }
+
+pub fn Report.text(self) -> Text {
+  [@summary(), @cutting_table(), @area_table(), @long_joint_table()].join("\n")
+}
 
 fn Report.summary(self) -> Text {
   stones = counted(@pattern.stones.size, "stone")
@@ -71,6 +79,31 @@ fn Report.area_table(self) -> Text {
   ]
 
   "Area (square {@units})\n" + unicode.format_table(rows, [:left, :right])
+}
+
+fn Report.long_joint_table(self) -> Text {
+  findings(
+    "Vertical joints longer than {length.text(@wall.limits.longest_joint)} {@units}",
+    ["Length", "Foot on the wall", "In the panel"],
+    @long_joints.map(joint => [
+      length.text(joint.height()),
+      point_text(joint.origin()),
+      @in_panel(joint.origin()),
+    ]),
+  )
+}
+
+// The place in the drawing that a point of the wall comes from, which is where to mend a fault.
+fn Report.in_panel(self, point: Point) -> Text {
+  in_pattern = Point { x: point.x + @layout.offset.x, y: point.y + @layout.offset.y }
+  point_text(@pattern.repeat.in_panel(in_pattern))
+}
+
+fn findings(title: Str, take header: List<Text>, take rows: List<List<Text>>) -> Text {
+  if rows.is_empty() { return "{title}: none\n" }
+  count = rows.size
+  rows.insert(0, header)
+  "{title}: {count}\n" + unicode.format_table(rows, [])
 }
 
 fn counted(count: Int, noun: Str) -> Text {
