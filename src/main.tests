@@ -52,6 +52,8 @@ test "prints the whole report" with scenarios {
 
     Vertical joints longer than 200 mm: none
 
+    Places where four corners meet: none
+
     """
   with_tool(() => {
     expect run_command("bond shed --offset 0 0") == CommandResult { stdout: expected }
@@ -70,7 +72,21 @@ test "bad joints are listed after the cutting list, and the exit code is 1" with
       240     470, 200          190, 50
       440     770, 0            190, 0
 
+      Places where four corners meet: 5
+      On the wall  In the panel
+      170, 140     190, 140
+      170, 290     190, 140
+      470, 290     190, 140
+      770, 140     190, 140
+      770, 290     190, 140
+
       """)
+
+    // Either kind of fault is enough.
+    write_file("lenient", shed.replace("longest-joint 200", "longest-joint 440"))
+    expect run_command("stacked lenient --offset 20 0").exit_code == 1
+    write_file("strict", shed.replace("longest-joint 200", "longest-joint 159"))
+    expect run_command("bond strict --offset 0 0").exit_code == 1
   })
 }
 

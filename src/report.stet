@@ -1,6 +1,7 @@
 // Writes what the command prints.
 import unicode
 import ./areas { Areas }
+import ./corners { four_corners }
 import ./cutting_list { Item, Shape, cutting_list }
 import ./geometry { Point, Rect }
 import ./joints { long_joints }
@@ -17,19 +18,23 @@ pub data Report {
   items: List<Item>,
   areas: Areas,
   long_joints: List<Rect>,
+  four_corners: List<Point>,
 }
 
 pub fn Report.new(units: Str, pattern: Pattern, wall: Wall, take layout: Layout) -> Report {
   items = cutting_list(layout.pieces, wall.limits.sliver)
   areas = Areas.measure(wall, items, layout.mortar)
   long = long_joints(layout.mortar, wall.limits.longest_joint)
-  Report { units, pattern, wall, layout, items, areas, long_joints: long }
+  meetings = four_corners(pattern, wall, layout.offset)
+  Report { units, pattern, wall, layout, items, areas, long_joints: long, four_corners: meetings }
 }
 
-pub fn Report.has_bad_joints(self) -> Bool { not @long_joints.is_empty() }
+pub fn Report.has_bad_joints(self) -> Bool {
+  not (@long_joints.is_empty() and @four_corners.is_empty())
+}
 
 pub fn Report.text(self) -> Text {
-  [@summary(), @cutting_table(), @area_table(), @long_joint_table()].join("\n")
+  [@summary(), @cutting_table(), @area_table(), @long_joint_table(), @corner_table()].join("\n")
 }
 
 fn Report.summary(self) -> Text {
@@ -90,6 +95,14 @@ fn Report.long_joint_table(self) -> Text {
       point_text(joint.origin()),
       @in_panel(joint.origin()),
     ]),
+  )
+}
+
+fn Report.corner_table(self) -> Text {
+  findings(
+    "Places where four corners meet",
+    ["On the wall", "In the panel"],
+    @four_corners.map(place => [point_text(place), @in_panel(place)]),
   )
 }
 

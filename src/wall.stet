@@ -33,6 +33,11 @@ pub fn Wall.add_opening(edit self, opening: Rect) {
   @openings.push(opening)
 }
 
+// Whether all of the area is in the wall and clear of its openings.
+pub fn Wall.keeps(self, area: Rect) -> Bool {
+  @face.contains(area) and not @openings.any(opening => opening.overlaps(area))
+}
+
 pub spec fn is_masonry(wall: Wall, point: Point) -> Bool {
   covers(wall.face, point) and layers(wall.openings, point) == 0
 }
