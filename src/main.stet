@@ -7,8 +7,9 @@ import system
 import ./geometry { Point }
 import ./layout { Layout }
 import ./length
+import ./offset { best_offset }
 import ./pattern_file
-import ./report { Report }
+import ./report { OffsetSource, Report }
 import ./statements { Mistake }
 import ./wall_file
 
@@ -16,7 +17,7 @@ import ./wall_file
 data Options {
   pattern: cli.File,      // the panel that repeats
   wall: cli.File,         // the wall, with its doors and windows
-  offset: (Text, Text)?,  // the point of the pattern to put at the wall's bottom left corner
+  offset: (Text, Text)?,  // start at this point of the pattern, and not at the best one
 }
 
 Options is cli.Cli {
@@ -41,10 +42,14 @@ fn read_offset(words: (Text, Text)) -> Point {
 }
 
 fn plan(options: Options) -> Report {
-  offset = if options.offset is some(words) { read_offset(words) } else { Point { x: 0, y: 0 } }
   drawing = read_file(options.pattern, text => pattern_file.read(text))
   wall = read_file(options.wall, text => wall_file.read(text, drawing.units))
-  Report(drawing.units, drawing.pattern, wall, Layout(drawing.pattern, wall, offset))
+  (start, source) = match options.offset {
+    some(words) => (read_offset(words), OffsetSource.given)
+    none => (best_offset(drawing.pattern, wall), OffsetSource.best)
+  }
+
+  Report(drawing.units, drawing.pattern, wall, Layout(drawing.pattern, wall, start), source)
 }
 
 fn main() -> u8 {

@@ -31,7 +31,7 @@ test "prints the whole report" with scenarios {
   expected = """
     Pattern  300 x 150 mm, 1 stone drawn as 2 pieces
     Wall     900 x 440 mm, 1 opening
-    Offset   0, 0
+    Offset   0, 0 (as given)
     Stones   12: 3 whole and 9 cut, with 2 slivers
 
     Cutting list (mm)
@@ -57,6 +57,16 @@ test "prints the whole report" with scenarios {
     """
   with_tool(() => {
     expect run_command("bond shed --offset 0 0") == CommandResult { stdout: expected }
+  })
+}
+
+test "without --offset, the wall is laid at the best one" with scenarios {
+  with_tool(() => {
+    best = run_command("bond shed").stdout
+    expect best.contains("Offset   190, 0 (leaves the fewest slivers)")
+      and best.contains("with 0 slivers")
+    expect best.replace("leaves the fewest slivers", "as given")
+      == run_command("bond shed --offset 190 0").stdout
   })
 }
 

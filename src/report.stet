@@ -10,23 +10,45 @@ import ./length { area_text, point_text, size_text }
 import ./pattern { Pattern }
 import ./wall { Wall }
 
+pub table OffsetSource | note: Str {
+  best                 | "leaves the fewest slivers"
+  given                | "as given"
+}
+
 pub data Report {
   units: Text,
   pattern: Pattern,
   wall: Wall,
   layout: Layout,
+  source: OffsetSource,
   items: List<Item>,
   areas: Areas,
   long_joints: List<Rect>,
   four_corners: List<Point>,
 }
 
-pub fn Report.new(units: Str, pattern: Pattern, wall: Wall, take layout: Layout) -> Report {
+pub fn Report.new(
+  units: Str,
+  pattern: Pattern,
+  wall: Wall,
+  take layout: Layout,
+  source: OffsetSource,
+) -> Report {
   items = cutting_list(layout.pieces, wall.limits.sliver)
   areas = Areas.measure(wall, items, layout.mortar)
   long = long_joints(layout.mortar, wall.limits.longest_joint)
   meetings = four_corners(pattern, wall, layout.offset)
-  Report { units, pattern, wall, layout, items, areas, long_joints: long, four_corners: meetings }
+  Report {
+    units,
+    pattern,
+    wall,
+    layout,
+    source,
+    items,
+    areas,
+    long_joints: long,
+    four_corners: meetings,
+  }
 }
 
 pub fn Report.has_bad_joints(self) -> Bool {
@@ -46,7 +68,7 @@ fn Report.summary(self) -> Text {
   """
     Pattern  {size_text(@pattern.repeat.panel())} {@units}, {stones} drawn as {drawn}
     Wall     {size_text(@wall.face)} {@units}, {counted(@wall.openings.size, "opening")}
-    Offset   {point_text(@layout.offset)}
+    Offset   {point_text(@layout.offset)} ({@source.note})
     Stones   {whole + cut}: {whole} whole and {cut} cut, with {slivers}
 
     """

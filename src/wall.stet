@@ -33,6 +33,15 @@ pub fn Wall.add_opening(edit self, opening: Rect) {
   @openings.push(opening)
 }
 
+// The same wall with only the openings that overlap the area.
+pub fn Wall.near(self, area: Rect) -> Wall {
+  Wall {
+    face: @face,
+    openings: @openings.filter(opening => opening.overlaps(area)),
+    limits: @limits,
+  }
+}
+
 // Whether all of the area is in the wall and clear of its openings.
 pub fn Wall.keeps(self, area: Rect) -> Bool {
   @face.contains(area) and not @openings.any(opening => opening.overlaps(area))

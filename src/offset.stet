@@ -1,0 +1,119 @@
+// Chooses the starting offset.
+//
+// Trying each offset would mean laying the wall some million times. But as the pattern slides, what
+// a stone costs only changes at a few lines, where a cut begins or becomes a sliver. So each
+// stone's costs are drawn as zones on a map of offsets, the maps are folded into one panel, and a
+// sweep finds the cheapest point. The answer is the one that trying them all would give.
+import ./cheapest { Cost, Zone, cheapest_point }
+import ./gaps { upright_strips }
+import ./geometry { Point, Rect }
+import ./length
+import ./pattern { Pattern }
+import ./wall { Wall }
+
+// Returns the offset with the fewest slivers, and of those the one with the fewest cut pieces. It's
+// in the panel, and has no more decimal places than the drawings do.
+pub fn best_offset(pattern: Pattern, wall: Wall) -> Point {
+  step = step_of(pattern, wall)
+  panel = pattern.repeat.panel()
+  var folded = List<Zone>()
+  for (width, height), stones in pattern.stones.group_by(stone => (stone.width(), stone.height())) {
+    for zone in Slider { width, height, step }.zones(wall) {
+      for stone in stones {
+        area = zone.area.moved(stone.origin())
+        for move in pattern.repeat.moves_onto(area, panel) {
+          part = area.moved(move).intersection(panel) else panic("the move lands on the panel")
+          folded.push(Zone { area: part, cost: zone.cost })
+        }
+      }
+    }
+  }
+
+  cheapest_point(panel, folded)
+}
+
+// One in the last decimal place that any length which decides a cut uses.
+fn step_of(pattern: Pattern, wall: Wall) -> Int {
+  (:right(shift) | :up(shift)) = pattern.repeat.shift
+  var lengths: List<Int> = [shift, wall.limits.sliver]
+  for rect in pattern.stones + wall.openings + [pattern.repeat.panel(), wall.face] {
+    lengths.extend([rect.left, rect.bottom, rect.right, rect.top])
+  }
+
+  var step = length.unit
+  while lengths.any(measure => measure % step != 0) { step /= 10 }
+  step
+}
+
+// A stone at the pattern's origin, which slides over the wall as the offset changes by steps.
+data Slider { width: Int, height: Int, step: Int }
+
+// Returns the offsets at which the stone is cut, with what it costs there.
+fn Slider.zones(self, wall: Wall) -> List<Zone> {
+  on_wall = Rect { left: -wall.face.right, bottom: -wall.face.top, right: @width, top: @height }
+  var cells = Map<Cost, List<Rect>>()
+  @divide(on_wall, wall, edit cells)
+
+  // The gaps between the gaps between the cells cover the same offsets, in far fewer rectangles.
+  var zones = List<Zone>()
+  for cost, alike in cells {
+    for area in upright_strips(on_wall, upright_strips(on_wall, alike)) {
+      zones.push(Zone { area, cost })
+    }
+  }
+
+  zones
+}
+
+// Halves a range of offsets until the cost is the same all over each cell.
+fn Slider.divide(self, offsets: Rect, wall: Wall, edit cells: Map<Cost, List<Rect>>) {
+  swept = Rect {
+    left: -offsets.right,
+    bottom: -offsets.top,
+    right: @width - offsets.left,
+    top: @height - offsets.bottom,
+  }
+
+  near = wall.near(swept)
+  outlines = near.openings + [near.face]
+  sliver = wall.limits.sliver
+  xs = @turning_points(outlines.flat_map(rect => [rect.left, rect.right]), @width, sliver)
+    .filter(x => offsets.left < x < offsets.right)
+  ys = @turning_points(outlines.flat_map(rect => [rect.bottom, rect.top]), @height, sliver)
+    .filter(y => offsets.bottom < y < offsets.top)
+
+  if xs.size > ys.size {
+    middle = xs[xs.size / 2]
+    @divide(Rect { ..offsets, right: middle }, near, edit cells)
+    @divide(Rect { ..offsets, left: middle }, near, edit cells)
+  } else if ys.size > 0 {
+    middle = ys[ys.size / 2]
+    @divide(Rect { ..offsets, top: middle }, near, edit cells)
+    @divide(Rect { ..offsets, bottom: middle }, near, edit cells)
+  } else {
+    pieces = near.cut(Rect(-offsets.left, -offsets.bottom, @width, @height))
+    cost = Cost {
+      slivers: pieces.count(piece => piece.is_sliver(sliver)),
+      cuts: pieces.count(piece => not piece.is_whole()),
+    }
+
+    if cost != Cost {} { cells.get_or_insert(cost, []).push(offsets) }
+  }
+}
+
+// The offsets along one direction that may cost something other than the one before. An edge of the
+// wall matters when it's at an end of the stone or a sliver's width inside it, and again one step
+// on.
+fn Slider.turning_points(self, edges: [Int], size: Int, sliver: Int) -> List<Int> {
+  thin = min(sliver, size)
+  var points = List<Int>()
+  for edge in edges {
+    for depth in [0, thin, size - thin, size] {
+      points.extend([depth - edge, depth - edge + @step])
+    }
+  }
+
+  points.sort()
+  points.dedup()
+  points
+}
