@@ -75,11 +75,9 @@ fn Slider.divide(self, offsets: Rect, wall: Wall, edit cells: Map<Cost, List<Rec
   }
 
   near = wall.near(swept)
-  outlines = near.openings + [near.face]
-  sliver = wall.limits.sliver
-  xs = @turning_points(outlines.flat_map(rect => [rect.left, rect.right]), @width, sliver)
+  xs = @turning_points(near, @width, rect => (rect.left, rect.right))
     .filter(x => offsets.left < x < offsets.right)
-  ys = @turning_points(outlines.flat_map(rect => [rect.bottom, rect.top]), @height, sliver)
+  ys = @turning_points(near, @height, rect => (rect.bottom, rect.top))
     .filter(y => offsets.bottom < y < offsets.top)
 
   if xs.size > ys.size {
@@ -93,7 +91,7 @@ fn Slider.divide(self, offsets: Rect, wall: Wall, edit cells: Map<Cost, List<Rec
   } else {
     pieces = near.cut(Rect(-offsets.left, -offsets.bottom, @width, @height))
     cost = Cost {
-      slivers: pieces.count(piece => piece.is_sliver(sliver)),
+      slivers: pieces.count(piece => piece.is_sliver(wall.limits.sliver)),
       cuts: pieces.count(piece => not piece.is_whole()),
     }
 
@@ -101,16 +99,22 @@ fn Slider.divide(self, offsets: Rect, wall: Wall, edit cells: Map<Cost, List<Rec
   }
 }
 
-// The offsets along one direction that may cost something other than the one before. An edge of the
-// wall matters when it's at an end of the stone or a sliver's width inside it, and again one step
-// on.
-fn Slider.turning_points(self, edges: [Int], size: Int, sliver: Int) -> List<Int> {
-  thin = min(sliver, size)
+// The offsets along one direction that may cost something other than the one a step before. `size`
+// is the stone's in that direction, and `sides` gives a rectangle's.
+fn Slider.turning_points(self, wall: Wall, size: Int, sides: fn(Rect) -> (Int, Int)) -> List<Int> {
+  // Going that way, the masonry starts at the wall's near side and after each opening.
+  (wall_start, wall_end) = sides(wall.face)
+  starts = wall.openings.map(opening => sides(opening).1) + [wall_start]
+  ends = wall.openings.map(opening => sides(opening).0) + [wall_end]
+
+  // An edge is `offset + edge` deep in the stone. It begins to cut one step in, and stops at
+  // `size`. In between, what's kept before an end stops being thin, and what's kept after a start
+  // turns thin.
+  thin = min(wall.limits.sliver, size)
   var points = List<Int>()
-  for edge in edges {
-    for depth in [0, thin, size - thin, size] {
-      points.extend([depth - edge, depth - edge + @step])
-    }
+  for edge in ends { points.extend([@step - edge, thin - edge, size - edge]) }
+  for edge in starts {
+    points.extend([@step - edge, size - thin + @step - edge, size - edge])
   }
 
   points.sort()
