@@ -140,6 +140,25 @@ test "a wall that can't be built is refused" with scenarios {
   })
 }
 
+test "a damaged file gets a report or a refusal, and never a crash" (
+  is_wall: Bool,
+  position: u8,
+  new_byte: u8?,
+) with scenarios {
+  var damaged = copy (if is_wall { shed } else { bond }).bytes
+  index = Int(position) % damaged.size
+  if new_byte is some(byte) { damaged[index] = byte } else { damaged.truncate(index) }
+  with_tool(() => {
+    write_file(if is_wall { "shed" } else { "bond" }, damaged)
+    run = run_command("bond shed")
+    if run.exit_code == 2 {
+      expect run.stdout == "" and run.stderr.lines().size == 1
+    } else {
+      expect run.exit_code <= 1 and run.stdout.contains("Cutting list") and run.stderr == ""
+    }
+  })
+}
+
 test "a reader that goes away ends the tool with 141" with scenarios {
   with_tool(() => {
     process = start_command("bond shed")

@@ -22,6 +22,25 @@ examples=$(dirname "$0")/../examples
 
 expect_exit 0 "$PROGRAM" "$examples/ashlar.pattern" "$examples/porch.wall"
 expect_text out '10 stones drawn as 16 pieces'
+expect_text out 'Offset   960, 245 (leaves the fewest slivers)'
+expect_text out '152: 61 whole and 91 cut, with 3 slivers'
+
+# A wall of 300 m by 30 m, with 1,000 windows and some 160,000 stones.
+awk 'BEGIN {
+  print "units mm\nwall 300000 30000\nsliver 60\nlongest-joint 450"
+  for (i = 0; i < 1000; i++) {
+    print "window", i % 100 * 3000 + 100 + i * 37 % 800, int(i / 100) * 3000 + 100 + i * 53 % 800, 1000, 1200
+  }
+}' > large.wall
+expect_exit 0 "$PROGRAM" "$examples/ashlar.pattern" large.wall
+expect_text out 'Openings  1200000000'
+expect_text out 'Wall      9000000000'
+
+if [ -w /dev/full ]; then
+  code=0
+  "$PROGRAM" "$examples/ashlar.pattern" "$examples/porch.wall" > /dev/full 2> err || code=$?
+  [ "$code" = 3 ] || { echo "a full disk gave exit code $code"; exit 1; }
+fi
 
 expect_exit 2 "$PROGRAM" missing "$examples/porch.wall"
 expect_text err 'no such file or folder'
