@@ -16,5 +16,26 @@
 3. No stone is laid in an opening or outside the wall, and none that belongs in the wall is left out.
 4. Every long vertical joint and every meeting of four corners is reported, across repeats as well as
    inside them.
-5. No starting offset leaves fewer slivers than the one that's recommended.
+5. No starting offset that's measured as finely as the drawings leaves fewer slivers than the one
+   that's recommended.
 6. A drawing that can't be built is refused with the reason, and never gets a cutting list.
+
+## Other rules
+- Pieces have to be inside the panel, and mustn't overlap or share an edge there. Those that join
+  across its edges have to make a rectangle.
+- `mortar` has to be less than the panel's width and height. A shift may be negative, and a pattern
+  has only one.
+- Doors and windows are treated alike. They have to be inside the wall, and may touch but not overlap.
+- Stones are cut flush with the wall's edges and its openings, with no joint added there.
+- A stone that an opening parts in two counts as two cut pieces. Offcuts aren't reused, and nothing
+  is allowed for the saw or for breakage.
+- A piece is a sliver if a level or plumb line through it crosses less stone than `sliver`, and less
+  than it would in the whole stone. So a stone that's drawn thin isn't one, unless it's cut thinner.
+- Offsets are tried both sideways and upward, to the last decimal place that the drawings use. A tie
+  goes to the fewest cut pieces, then the smallest x, and then the smallest y.
+- Joints are checked on the wall as it's laid, so a fault in a part of the pattern that the wall
+  doesn't show isn't reported.
+- A vertical joint is as long as a plumb line can run in mortar, which includes the bed joints at its
+  ends. One along the wall's end or an opening's side counts too.
+- Four corners meet if corners of four stones are within `mortar` of one point, both sideways and
+  upward, and none is cut off. With even joints, that's a stagger of one joint's width or less.
