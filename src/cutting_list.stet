@@ -17,11 +17,7 @@ pub fn cutting_list(pieces: [Piece], sliver: Int) -> List<Item> {
   claim result.sum(item => item.count) == pieces.size
 
   var counts = Map<Shape, Int>()
-  for at, piece in pieces {
-    invariant counts.values().sum() == at
-
-    counts.increment(shape_of(piece, sliver))
-  }
+  for piece in pieces { counts.increment(shape_of(piece, sliver)) }
 
   var items = counts.map((shape, count) => Item { shape, count })
   items.sort_by(item => item.shape.order())

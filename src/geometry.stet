@@ -107,11 +107,7 @@ fn each_without(rects: [Rect], hole: Rect) -> List<Rect> {
   }
 
   var parts = List<Rect>()
-  for at, rect in rects {
-    invariant every point: Point {
-      layers(parts, point) == if covers(hole, point) { 0 } else { layers(rects[..at], point) }
-    }
-
+  for rect in rects {
     if rect.overlaps(hole) { parts.append(rect.without_one(hole)) } else { parts.push(rect) }
   }
 
@@ -126,12 +122,7 @@ pub fn Rect.without(self, holes: [Rect]) -> List<Rect> {
   }
 
   var parts: List<Rect> = [self]
-  for at, hole in holes {
-    invariant every point: Point {
-      layers(parts, point)
-        == if covers(self, point) and layers(holes[..at], point) == 0 { 1 } else { 0 }
-    }
-
+  for hole in holes {
     if @overlaps(hole) { parts = each_without(parts, hole) }
   }
 

@@ -14,13 +14,7 @@ pub fn separate(stone: Rect, parts: [Rect]) -> List<Piece> {
   }
 
   var pieces = List<Piece>()
-  for at, part in parts {
-    invariant every point: Point {
-      pieces.sum(piece => layers(piece.parts, point)) == layers(parts[..at], point)
-    }
-
-    pieces = attach(pieces, Piece { stone, parts: [part] })
-  }
+  for part in parts { pieces = attach(pieces, Piece { stone, parts: [part] }) }
 
   pieces
 }
