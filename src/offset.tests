@@ -3,11 +3,11 @@ import ./repeat { Repeat }
 import ./samples
 import ./wall { Limits }
 
-// Lays the wall at every offset in the panel.
-fn best_by_trying_all(pattern: Pattern, built: Wall) -> Point {
+// Lays the wall at every offset in the panel that's a whole number of steps.
+fn best_by_trying_all(pattern: Pattern, built: Wall, step: Int) -> Point {
   var tried = List<(Int, Int, Int, Int)>()
-  for x in 0..pattern.repeat.width {
-    for y in 0..pattern.repeat.height {
+  for x in 0..pattern.repeat.width by step {
+    for y in 0..pattern.repeat.height by step {
       pieces = Layout(pattern, built, Point { x, y }).pieces
       slivers = pieces.count(piece => piece.is_sliver(built.limits.sliver))
       tried.push((slivers, pieces.count(piece => not piece.is_whole()), x, y))
@@ -22,7 +22,27 @@ test "the offset is the one that trying them all finds" (seed: u32) {
   set_time_limit(120s)
   job = samples.job(seed)
   pattern = job.drawing.pattern()
-  expect best_offset(pattern, job.wall) == best_by_trying_all(pattern, job.wall)
+  expect best_offset(pattern, job.wall) == best_by_trying_all(pattern, job.wall, 1)
+}
+
+table Place  | step: Int {
+  hundredths | 10
+  tenths     | 100
+  whole      | 1000
+}
+
+test "so it is when the drawings have fewer decimal places" (seed: u32, place: Place) {
+  set_time_limit(120s)
+  job = samples.job(seed).scaled(place.step)
+  pattern = job.drawing.pattern()
+  expect best_offset(pattern, job.wall) == best_by_trying_all(pattern, job.wall, place.step)
+}
+
+test "even lengths don't keep the odd offsets from being tried" (seed: u32, place: Place) {
+  set_time_limit(120s)
+  job = samples.job(seed).scaled(2 * place.step)
+  pattern = job.drawing.pattern()
+  expect best_offset(pattern, job.wall) == best_by_trying_all(pattern, job.wall, place.step)
 }
 
 // Lays one course of stones that are 19 long, with joints of 1.

@@ -156,10 +156,9 @@ pub fn wall_with_openings(edit rng: random.Rng) -> Wall {
   var sample =
     Wall(width, height, Limits { sliver: 1 + rng.below(5), longest_joint: 2 + rng.below(14) })
   for _ in 0..rng.below(6) {
-    opening = Rect(rng.below(width), rng.below(height), 1 + rng.below(8), 1 + rng.below(8))
-    if sample.face.contains(opening) and not sample.openings.any(other => other.overlaps(opening)) {
-      sample.add_opening(opening)
-    }
+    (x, y) = (rng.below(width), rng.below(height))
+    opening = Rect(x, y, rng.between(1, min(8, width - x)), rng.between(1, min(8, height - y)))
+    if not sample.openings.any(other => other.overlaps(opening)) { sample.add_opening(opening) }
   }
 
   sample
@@ -174,6 +173,34 @@ pub fn job(seed: u32) -> Job {
     wall: wall_with_openings(edit rng),
     offset: Point { x: rng.below(12) - 3, y: rng.below(12) - 3 },
   }
+}
+
+fn times(rect: Rect, scale: Int) -> Rect {
+  Rect(rect.left * scale, rect.bottom * scale, rect.width() * scale, rect.height() * scale)
+}
+
+// The same job with every length multiplied, as if it had been drawn to fewer decimal places.
+pub fn Job.scaled(self, scale: Int) -> Job {
+  Repeat { width, height, shift } = @drawing.repeat
+  larger = Drawing {
+    repeat: Repeat {
+      width: width * scale,
+      height: height * scale,
+      shift: match shift {
+        :right(amount) => :right(amount * scale)
+        :up(amount) => :up(amount * scale)
+      },
+    },
+    mortar: @drawing.mortar * scale,
+    stones: @drawing.stones.map(stone => times(stone, scale)),
+    pieces: @drawing.pieces.map(piece => times(piece, scale)),
+  }
+
+  Limits { sliver, longest_joint } = @wall.limits
+  limits = Limits { sliver: sliver * scale, longest_joint: longest_joint * scale }
+  var built = Wall(@wall.face.right * scale, @wall.face.top * scale, limits)
+  for opening in @wall.openings { built.add_opening(times(opening, scale)) }
+  Job { drawing: larger, wall: built, offset: Point { x: @offset.x * scale, y: @offset.y * scale } }
 }
 
 pub fn in_order(rects: [Rect]) -> List<Rect> {
