@@ -31,8 +31,9 @@
   is allowed for the saw or for breakage.
 - A piece is a sliver if a level or plumb line through it crosses less stone than `sliver`, and less
   than it would in the whole stone. So a stone that's drawn thin isn't one, unless it's cut thinner.
-- Offsets are tried both sideways and upward, to the last decimal place that the drawings use. A tie
-  goes to the fewest cut pieces, then the smallest x, and then the smallest y.
+- Offsets are tried both sideways and upward, to the last decimal place that any length in the two
+  files uses, not counting zeros at its end. A tie goes to the fewest cut pieces, then the smallest
+  x, and then the smallest y.
 - Joints are checked on the wall as it's laid, so a fault in a part of the pattern that the wall
   doesn't show isn't reported.
 - A vertical joint is as long as a plumb line can run in mortar, which includes the bed joints at its

@@ -32,10 +32,11 @@ pub fn best_offset(pattern: Pattern, wall: Wall) -> Point {
   cheapest_point(panel, folded)
 }
 
-// One in the last decimal place that any length which decides a cut uses.
+// One in the last decimal place that any length in the drawings uses. The mortar and the longest
+// joint decide no cut, but they show how finely the masons measure.
 fn step_of(pattern: Pattern, wall: Wall) -> Int {
   (:right(shift) | :up(shift)) = pattern.repeat.shift
-  var lengths: List<Int> = [shift, wall.limits.sliver]
+  var lengths: List<Int> = [shift, pattern.mortar, wall.limits.sliver, wall.limits.longest_joint]
   for rect in pattern.stones + wall.openings + [pattern.repeat.panel(), wall.face] {
     lengths.extend([rect.left, rect.bottom, rect.right, rect.top])
   }

@@ -1,7 +1,9 @@
 import ./layout { Layout }
+import ./pattern_file
 import ./repeat { Repeat }
 import ./samples
 import ./wall { Limits }
+import ./wall_file
 
 // Lays the wall at every offset in the panel that's a whole number of steps.
 fn best_by_trying_all(pattern: Pattern, built: Wall, step: Int) -> Point {
@@ -61,4 +63,40 @@ test "the offset is the same in any decimal place" {
 
   // An offset of 4 leaves no sliver either, but this one needs no cut.
   expect best_for_course(41, scale) == Point { x: 19 * scale, y: 0 }
+}
+
+const whole_pattern = "units mm\npanel 6 9\nshift right 0\nmortar 2\npiece 1 0 5 7\npiece 1 8 5 1"
+const whole_wall = "units mm\nwall 10 5\nsliver 3\nlongest-joint 12\nwindow 1 2 4 1\ndoor 2 0 1 2"
+
+// Reads the two files above, with one line changed.
+fn read_with(line: Str, changed: Str) -> (Pattern, Wall) {
+  (
+    pattern_file.read(whole_pattern.replace(line, changed)).pattern,
+    wall_file.read(whole_wall.replace(line, changed), "mm"),
+  )
+}
+
+test "any one length sets the decimal place" {
+  (line, changed, step) = each(
+    ("mortar 2", "mortar 2.000", 1000),
+    ("mortar 2", "mortar 1.5", 100),
+    ("panel 6 9", "panel 6.01 9", 10),
+    ("shift right 0", "shift up -0.5", 100),
+    ("piece 1 0 5 7", "piece 1 0 5 7.001", 1),
+    ("wall 10 5", "wall 10 5.25", 10),
+    ("sliver 3", "sliver 2.5", 100),
+    ("longest-joint 12", "longest-joint 12.5", 100),
+    ("door 2 0 1 2", "door 2.125 0 1 2", 1),
+    ("door 2 0 1 2", "door 2 0 1.5 2", 100),
+  )
+  (pattern, built) = read_with(line, changed)
+  expect step_of(pattern, built) == step
+}
+
+// A thin neck of stone can hold two slivers together as one, so a finer offset may be better.
+test "a finer offset is found even if only the mortar is measured so finely" {
+  (pattern, built) = read_with("mortar 2", "mortar 1.5")
+  best = best_offset(pattern, built)
+  expect best == best_by_trying_all(pattern, built, 100)
+  expect Layout(pattern, built, best).pieces.count(piece => piece.is_sliver(3000)) == 1
 }
