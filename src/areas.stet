@@ -1,18 +1,23 @@
 // Accounts for the wall's area.
 import ./cutting_list { Item }
-import ./geometry { Rect }
+import ./geometry { Point, Rect }
+import ./layout { Layout }
+import ./pattern { Pattern }
 import ./wall { Wall }
 
 pub data Areas { stone: Int, mortar: Int, openings: Int }
 
-// Each area is measured by itself, and none is what's left over from the others. So their sum is a
-// real check on the cutting list, which stops the program before it prints a wrong one.
-pub fn Areas.measure(wall: Wall, items: [Item], mortar: [Rect]) -> Areas {
+// The stone is measured in the cutting list, and the mortar in the drawing, with no look at what
+// was joined or laid. So their sum is a real check, which stops the program before it prints a list
+// that has lost or gained a stone.
+pub fn Areas.measure(pattern: Pattern, wall: Wall, layout: Layout, items: [Item]) -> Areas {
   claim result.stone + result.mortar + result.openings == wall.face.area()
+  claim result.mortar == layout.mortar.sum(strip => strip.area())
 
   areas = Areas {
     stone: items.sum(item => item.count * item.shape.area()),
-    mortar: mortar.sum(strip => strip.area()),
+    mortar: drawn_mortar(pattern, wall.face.moved(layout.offset))
+      - wall.openings.sum(opening => drawn_mortar(pattern, opening.moved(layout.offset))),
     openings: wall.openings.sum(opening => opening.area()),
   }
 
@@ -20,5 +25,20 @@ pub fn Areas.measure(wall: Wall, items: [Item], mortar: [Rect]) -> Areas {
     panic("stones, mortar and openings don't add up to the wall")
   }
 
+  if layout.mortar.sum(strip => strip.area()) != areas.mortar {
+    panic("the joints on the wall don't add up to the gaps in the drawing")
+  }
+
   areas
 }
+
+// How much of an area of the endless pattern is gaps between the drawn pieces.
+fn drawn_mortar(pattern: Pattern, area: Rect) -> Int {
+  panel = pattern.repeat.panel()
+  pattern.repeat.moves_onto(panel, area).sum(move => {
+    view = area.moved(Point { x: -move.x, y: -move.y })
+    shared_area(panel, view) - pattern.pieces.sum(piece => shared_area(piece, view))
+  })
+}
+
+fn shared_area(rect: Rect, other: Rect) -> Int { rect.intersection(other)?.area() else 0 }

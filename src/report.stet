@@ -35,7 +35,7 @@ pub fn Report.new(
   source: OffsetSource,
 ) -> Report {
   items = cutting_list(layout.pieces, wall.limits.sliver)
-  areas = Areas.measure(wall, items, layout.mortar)
+  areas = Areas.measure(pattern, wall, layout, items)
   long = long_joints(layout.mortar, wall.limits.longest_joint)
   meetings = four_corners(pattern, wall, layout.offset)
   Report {
