@@ -80,6 +80,9 @@ pub fn bounds(rects: [Rect]) -> Rect {
   outline
 }
 
+// A point or a move in a claim, where numbers have no limit.
+pub spec data Spot { x: Int, y: Int }
+
 pub spec fn covers(rect: Rect, point: Point) -> Bool {
   rect.left <= point.x < rect.right and rect.bottom <= point.y < rect.top
 }

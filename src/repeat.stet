@@ -1,5 +1,7 @@
 // How copies of the panel cover the plane.
-import ./geometry { Point, Rect }
+part proofs/repeat
+
+import ./geometry { Point, Rect, Spot }
 
 pub type Shift =
   | right(Int)  // Each row of panels lies this far to the right of the row below.
@@ -10,41 +12,64 @@ pub data Repeat { width: Int, height: Int, shift: Shift = :right(0) } where widt
 pub fn Repeat.panel(self) -> Rect { Rect(0, 0, @width, @height) }
 
 // Where the panel's copy in the given column and row has its bottom left corner.
-spec fn is_copy(repeat: Repeat, column: Int, row: Int, at: Point) -> Bool {
+spec fn copy_at(repeat: Repeat, column: Int, row: Int) -> Spot {
   match repeat.shift {
-    :right(shift) => at.x == column * repeat.width + row * shift and at.y == row * repeat.height
-    :up(shift) => at.x == column * repeat.width and at.y == row * repeat.height + column * shift
+    :right(shift) => Spot { x: column * repeat.width + row * shift, y: row * repeat.height }
+    :up(shift) => Spot { x: column * repeat.width, y: row * repeat.height + column * shift }
   }
 }
 
-spec fn lands_on(shape: Rect, move: Point, target: Rect) -> Bool {
+// The column and row of the copy that holds a spot.
+spec fn copy_under(repeat: Repeat, at: Spot) -> (Int, Int) {
+  match repeat.shift {
+    :right(shift) => {
+      row = at.y.floor_div(repeat.height)
+      ((at.x - row * shift).floor_div(repeat.width), row)
+    }
+    :up(shift) => {
+      column = at.x.floor_div(repeat.width)
+      (column, (at.y - column * shift).floor_div(repeat.height))
+    }
+  }
+}
+
+// Whether a move takes the panel onto one of its copies.
+pub spec fn is_repeat(repeat: Repeat, move: Spot) -> Bool {
+  opaque
+  (column, row) = copy_under(repeat, move)
+  move == copy_at(repeat, column, row)
+}
+
+pub spec fn lands_on(shape: Rect, move: Spot, target: Rect) -> Bool {
   shape.left + move.x < target.right
     and target.left < shape.right + move.x
     and shape.bottom + move.y < target.top
     and target.bottom < shape.top + move.y
 }
 
+pub spec fn times_listed(moves: [Point], move: Spot) -> Int {
+  moves.count(listed => listed.x == move.x and listed.y == move.y)
+}
+
 // Returns the range of all n for which low < n * step < high.
 fn multiples_between(low: Int, high: Int, step: Int) -> (Int, Int) {
   require step > 0
-  claim every n: Int { (result.0 <= n < result.1) == (low < n * step < high) }
+  claim (result.0 - 1) * step <= low < result.0 * step
+  claim (result.1 - 1) * step < high <= result.1 * step
 
   (low.floor_div(step) + 1, high.ceil_div(step))
 }
 
-fn Repeat.moves_in_row(self, row: Int, shift: Int, shape: Rect, target: Rect) -> List<Point> {
-  claim every move in result {
-    move.y == row * @height
-      and shape.left + move.x < target.right
-      and target.left < shape.right + move.x
-  }
+spec fn is_multiple(n: Int, step: Int) -> Bool { step > 0 and n == n.floor_div(step) * step }
 
-  claim every column: Int, move: Point {
-    if move.x == column * @width + row * shift
-        and move.y == row * @height
-        and lands_on(shape, move, target) {
-      result.has(move)
-    }
+fn Repeat.moves_in_row(self, row: Int, shift: Int, shape: Rect, target: Rect) -> List<Point> {
+  claim every move: Spot {
+    times_listed(result, move) == Int(
+      move.y == row * @height
+        and is_multiple(move.x - row * shift, @width)
+        and shape.left + move.x < target.right
+        and target.left < shape.right + move.x
+    )
   }
 
   start = row * shift
@@ -52,40 +77,49 @@ fn Repeat.moves_in_row(self, row: Int, shift: Int, shape: Rect, target: Rect) ->
     multiples_between(target.left - shape.right - start, target.right - shape.left - start, @width)
   var moves = List<Point>()
   for column in first..end {
-    invariant every done: Int, move: Point {
-      if first <= done < column and move.x == done * @width + start and move.y == row * @height {
-        moves.has(move)
-      }
+    invariant every move: Spot {
+      times_listed(moves, move) == Int(
+        move.y == row * @height
+          and is_multiple(move.x - start, @width)
+          and first * @width <= move.x - start < column * @width
+      )
     }
 
     moves.push(Point { x: column * @width + start, y: row * @height })
   }
 
+  prove every move: Spot {
+    if is_multiple(move.x - start, @width) {
+      (first * @width <= move.x - start < end * @width)
+        == (shape.left + move.x < target.right and target.left < shape.right + move.x)
+    }
+  }
+
   moves
 }
 
+// Whether a move is a repeat, if each row is shifted right by `shift`.
+spec fn is_in_rows(repeat: Repeat, shift: Int, move: Spot) -> Bool {
+  is_multiple(move.y, repeat.height)
+    and is_multiple(move.x - move.y.floor_div(repeat.height) * shift, repeat.width)
+}
+
 fn Repeat.moves_by_rows(self, shift: Int, shape: Rect, target: Rect) -> List<Point> {
-  claim every move in result { lands_on(shape, move, target) }
-  claim every column: Int, row: Int, move: Point {
-    if move.x == column * @width + row * shift
-        and move.y == row * @height
-        and lands_on(shape, move, target) {
-      result.has(move)
-    }
+  claim every move: Spot {
+    times_listed(result, move)
+      == Int(is_in_rows(self, shift, move) and lands_on(shape, move, target))
   }
 
   (first, end) = multiples_between(target.bottom - shape.top, target.top - shape.bottom, @height)
   var moves = List<Point>()
   for row in first..end {
-    invariant every column: Int, done: Int, move: Point {
-      if done < row
-          and move.x == column * @width + done * shift
-          and move.y == done * @height
-          and lands_on(shape, move, target) {
-        moves.has(move)
-      }
+    invariant every move: Spot {
+      times_listed(moves, move) == Int(
+        is_in_rows(self, shift, move) and lands_on(shape, move, target) and move.y < row * @height
+      )
     }
 
+    proof multiples_keep_order(first, row, @height)
     moves.append(@moves_in_row(row, shift, shape, target))
   }
 
@@ -94,9 +128,9 @@ fn Repeat.moves_by_rows(self, shift: Int, shape: Rect, target: Rect) -> List<Poi
 
 // Returns the move to each repeat of `shape` that overlaps `target`.
 pub fn Repeat.moves_onto(self, shape: Rect, target: Rect) -> List<Point> {
-  claim every move in result { lands_on(shape, move, target) }
-  claim every column: Int, row: Int, move: Point {
-    if is_copy(self, column, row, move) and lands_on(shape, move, target) { result.has(move) }
+  // Each is listed once, and nothing else is.
+  claim every move: Spot {
+    times_listed(result, move) == Int(is_repeat(self, move) and lands_on(shape, move, target))
   }
 
   match @shift {
@@ -109,8 +143,8 @@ pub fn Repeat.moves_onto(self, shape: Rect, target: Rect) -> List<Point> {
 }
 
 fn transposed(moves: [Point]) -> List<Point> {
-  claim every move: Point {
-    result.has(move) == moves.has(Point { x: move.y, y: move.x })
+  claim every move: Spot {
+    times_listed(result, move) == times_listed(moves, Spot { x: move.y, y: move.x })
   }
 
   moves.map(move => move.transposed())
@@ -118,6 +152,9 @@ fn transposed(moves: [Point]) -> List<Point> {
 
 // Returns the place in the panel that a point of the plane is a repeat of.
 pub fn Repeat.in_panel(self, point: Point) -> Point {
+  claim 0 <= result.x < @width and 0 <= result.y < @height
+  claim is_repeat(self, Spot { x: result.x - point.x, y: result.y - point.y })
+
   [move] = @moves_onto(Rect(point.x, point.y, 1, 1), @panel()) else {
     panic("the panel's copies cover each point once")
   }
