@@ -83,6 +83,14 @@ pub fn bounds(rects: [Rect]) -> Rect {
 // A point or a move in a claim, where numbers have no limit.
 pub spec data Spot { x: Int, y: Int }
 
+pub spec fn spot(point: Point) -> Spot { Spot { x: point.x, y: point.y } }
+pub spec fn plus(a: Spot, b: Spot) -> Spot { Spot { x: a.x + b.x, y: a.y + b.y } }
+pub spec fn minus(a: Spot, b: Spot) -> Spot { Spot { x: a.x - b.x, y: a.y - b.y } }
+
+pub spec fn holds(rect: Rect, at: Spot) -> Bool {
+  rect.left <= at.x < rect.right and rect.bottom <= at.y < rect.top
+}
+
 pub spec fn covers(rect: Rect, point: Point) -> Bool {
   rect.left <= point.x < rect.right and rect.bottom <= point.y < rect.top
 }

@@ -1,6 +1,11 @@
 // Turns the pieces that are drawn in a panel into whole stones.
-import ./geometry { Point, Rect, bounds }
-import ./repeat { Repeat }
+part proofs/pattern
+
+import ./geometry { Point, Rect, Spot, bounds, covers, holds, layers, minus, plus, spot }
+import ./repeat {
+  Repeat, folded, folds_by_a_repeat, folds_to, is_repeat, lands_on, only_small_repeat_is_zero,
+  repeats_combine, times_listed,
+}
 
 pub type Pattern {
   pub readonly repeat: Repeat,
@@ -24,7 +29,7 @@ pub fn Pattern.join(repeat: Repeat, mortar: Int, pieces: [Rect]) -> Pattern {
   require mortar > 0
 
   if mortar >= min(repeat.width, repeat.height) { fail Flaw.mortar_too_wide }
-  check_apart(repeat.panel(), pieces)
+  check_apart(repeat, pieces)
 
   var stones = List<Rect>(), joined = Set<Int>()
   for first in 0..pieces.size {
@@ -42,7 +47,30 @@ pub fn Pattern.join(repeat: Repeat, mortar: Int, pieces: [Rect]) -> Pattern {
   Pattern { repeat, mortar, pieces, stones }
 }
 
-fn check_apart(panel: Rect, pieces: [Rect]) {
+// The pieces are inside the panel, and don't overlap or share an edge there.
+spec fn are_apart(repeat: Repeat, pieces: [Rect]) -> Bool {
+  (every piece in pieces {
+    0 <= piece.left
+      and piece.right <= repeat.width
+      and 0 <= piece.bottom
+      and piece.top <= repeat.height
+  })
+    and every index, piece in pieces {
+      every earlier in 0..index { not meets(piece, pieces[earlier], Spot { x: 0, y: 0 }) }
+    }
+}
+
+// Whether `other`, once it's moved by `step`, overlaps `piece` or shares a length of edge with it.
+spec fn meets(piece: Rect, other: Rect, step: Spot) -> Bool {
+  wide = min(piece.right, other.right + step.x) - max(piece.left, other.left + step.x)
+  high = min(piece.top, other.top + step.y) - max(piece.bottom, other.bottom + step.y)
+  wide >= 0 and high >= 0 and wide + high > 0
+}
+
+fn check_apart(repeat: Repeat, pieces: [Rect]) {
+  claim succeeds == are_apart(repeat, pieces)
+
+  panel = repeat.panel()
   for index, piece in pieces {
     if not panel.contains(piece) { fail Flaw.outside_panel(index) }
     for earlier, other in pieces[..index] {
@@ -52,24 +80,119 @@ fn check_apart(panel: Rect, pieces: [Rect]) {
   }
 }
 
+// The piece at `index`, in the copy of the panel that's `step` away.
+data Contact { index: Int, step: Point }
+
+// Returns the pieces that touch this one from the far side of the panel's edges.
+fn contacts(repeat: Repeat, pieces: [Rect], index: Int) -> List<Contact> {
+  proved require are_apart(repeat, pieces) and 0 <= index < pieces.size
+  claim every contact in result {
+    is_contact(repeat, pieces, index, contact.index, spot(contact.step))
+  }
+
+  claim every next in 0..pieces.size {
+    every step: Spot {
+      if is_contact(repeat, pieces, index, next, step) {
+        any contact in result { contact.index == next and spot(contact.step) == step }
+      }
+    }
+  }
+
+  (panel, piece) = (repeat.panel(), pieces[index])
+  steps = repeat.moves_onto(panel, piece.grown(1))
+  prove every step in steps { is_repeat(repeat, spot(step)) } by {
+    prove times_listed(steps, spot(step)) > 0
+  }
+
+  var found = List<Contact>()
+  for at, step in steps {
+    invariant every done in steps[..at] {
+      every next in 0..pieces.size {
+        if is_contact(repeat, pieces, index, next, spot(done)) {
+          found.has(Contact { index: next, step: done })
+        }
+      }
+    }
+
+    proof only_small_repeat_is_zero(repeat, spot(step))
+    if not panel.moved(step).touches(piece) { continue }
+    for next, other in pieces {
+      invariant every done in steps[..at] {
+        every any_next in 0..pieces.size {
+          if is_contact(repeat, pieces, index, any_next, spot(done)) {
+            found.has(Contact { index: any_next, step: done })
+          }
+        }
+      }
+
+      invariant every done in 0..next {
+        if is_contact(repeat, pieces, index, done, spot(step)) {
+          found.has(Contact { index: done, step })
+        }
+      }
+
+      if other.moved(step).touches(piece) { found.push(Contact { index: next, step }) }
+    }
+  }
+
+  found
+}
+
 // Finds each piece of the stone that `first` belongs to, and the move that puts it in its place.
 fn follow_stone(repeat: Repeat, pieces: [Rect], first: Int) -> Map<Int, Point> {
-  panel = repeat.panel()
-  neighbors = repeat.moves_onto(panel, panel.grown(1))
+  proved require are_apart(repeat, pieces) and 0 <= first < pieces.size
+  claim if succeeds { result.has(first) and is_assembled(repeat, pieces, result) }
+
+  // It takes in no piece that isn't connected to the first.
+  claim if succeeds {
+    every others: Set<Int> {
+      if is_closed(repeat, pieces, others) and not others.has(first) {
+        every index, _ in result { not others.has(index) }
+      }
+    }
+  }
+
+  proof only_small_repeat_is_zero(repeat, Spot { x: 0, y: 0 })
   var moves = Map.of_pairs([(first, Point { x: 0, y: 0 })]), pending: List<Int> = [first]
   while pending.pop() is some(index) {
+    invariant moves.has(first) and are_placed(repeat, pieces, moves)
+    invariant every placed, _ in moves {
+      pending.has(placed) or is_followed(repeat, pieces, moves, placed)
+    }
+
+    invariant every others: Set<Int> {
+      if is_closed(repeat, pieces, others) and not others.has(first) {
+        every placed, _ in moves { not others.has(placed) }
+      }
+    }
+
     from = moves.get(index) else panic("a piece is placed before it's followed")
-    for step in neighbors.filter(step => panel.moved(step).touches(pieces[index])) {
-      move = Point { x: from.x + step.x, y: from.y + step.y }
-      for next, other in pieces {
-        if not other.moved(step).touches(pieces[index]) { continue }
-        if moves.get(next) is some(known) {
-          // A stone that holds two repeats of one piece goes on to hold a third, and so on.
-          if known != move { fail Flaw.endless(first) }
-        } else {
-          moves[next] = move
-          pending.push(next)
+    touching = contacts(repeat, pieces, index)
+    for at, contact in touching {
+      invariant moves.has(first) and are_placed(repeat, pieces, moves) and moves.get(index) == from
+      invariant every placed, _ in moves {
+        placed == index or pending.has(placed) or is_followed(repeat, pieces, moves, placed)
+      }
+
+      invariant every others: Set<Int> {
+        if is_closed(repeat, pieces, others) and not others.has(first) {
+          every placed, _ in moves { not others.has(placed) }
         }
+      }
+
+      invariant every done in touching[..at] {
+        moves.get(done.index) is some(to) and spot(to) == plus(spot(from), spot(done.step))
+      }
+
+      move = Point { x: from.x + contact.step.x, y: from.y + contact.step.y }
+      if moves.get(contact.index) is some(known) {
+        // A stone that holds two repeats of one piece goes on to hold a third, and so on.
+        if known != move { fail Flaw.endless(first) }
+      } else {
+        proof repeats_combine(repeat, spot(from), spot(contact.step))
+        proof contact_is_mutual(repeat, pieces, index, contact.index, spot(contact.step))
+        moves[contact.index] = move
+        pending.push(contact.index)
       }
     }
   }

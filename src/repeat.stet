@@ -1,7 +1,7 @@
 // How copies of the panel cover the plane.
 part proofs/repeat
 
-import ./geometry { Point, Rect, Spot }
+import ./geometry { Point, Rect, Spot, minus, plus }
 
 pub type Shift =
   | right(Int)  // Each row of panels lies this far to the right of the row below.
@@ -38,6 +38,16 @@ pub spec fn is_repeat(repeat: Repeat, move: Spot) -> Bool {
   opaque
   (column, row) = copy_under(repeat, move)
   move == copy_at(repeat, column, row)
+}
+
+// The spot of the panel that a spot of the plane is a repeat of.
+pub spec fn folded(repeat: Repeat, at: Spot) -> Spot {
+  opaque
+
+  claim 0 <= result.x < repeat.width and 0 <= result.y < repeat.height
+
+  (column, row) = copy_under(repeat, at)
+  minus(at, copy_at(repeat, column, row))
 }
 
 pub spec fn lands_on(shape: Rect, move: Spot, target: Rect) -> Bool {
