@@ -66,6 +66,11 @@ pub fn Rect.intersection(self, other: Rect) -> Rect? {
 // Returns the smallest rectangle that contains them all.
 pub fn bounds(rects: [Rect]) -> Rect {
   require not rects.is_empty()
+  claim every rect in rects { result.contains(rect) }
+  claim (any rect in rects { rect.left == result.left })
+    and any rect in rects { rect.right == result.right }
+  claim (any rect in rects { rect.bottom == result.bottom })
+    and any rect in rects { rect.top == result.top }
 
   var outline = rects[0]
   for rect in rects {

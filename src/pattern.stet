@@ -4,7 +4,7 @@ part proofs/pattern
 import ./geometry { Point, Rect, Spot, bounds, covers, holds, layers, minus, plus, spot }
 import ./repeat {
   Repeat, folded, folds_by_a_repeat, folds_to, is_repeat, lands_on, only_small_repeat_is_zero,
-  repeats_combine, times_listed,
+  repeats_combine, repeats_fold_alike, times_listed,
 }
 
 pub type Pattern {
@@ -12,6 +12,61 @@ pub type Pattern {
   pub readonly mortar: Int,         // The width of the widest joint.
   pub readonly pieces: List<Rect>,  // As they were drawn.
   pub readonly stones: List<Rect>,  // One repeat of each. They may stick out of the panel.
+}
+  claim are_apart(@repeat, @pieces)
+
+  // No stone takes in any mortar, and none stops short at the panel's edge.
+  claim every stone in @stones { is_whole_stone(@repeat, @pieces, stone) }
+
+  // All that's drawn is in some stone, and nothing is in two of them, or twice in one.
+  claim every at: Spot {
+    if is_drawn(@repeat, @pieces, at) {
+      any stone in @stones { repeats_over(@repeat, stone, at) }
+    }
+  }
+  claim are_counted_once(@repeat, @stones)
+
+// Whether the endless drawing shows stone at a spot, and not mortar.
+pub spec fn is_drawn(repeat: Repeat, pieces: [Rect], at: Spot) -> Bool {
+  any piece in pieces { holds(piece, folded(repeat, at)) }
+}
+
+// The drawing shows stone all over the rectangle, and mortar all along the outside of its edges.
+pub spec fn is_whole_stone(repeat: Repeat, pieces: [Rect], stone: Rect) -> Bool {
+  opaque
+  every at: Spot {
+    if holds(stone, at) {
+      is_drawn(repeat, pieces, at)
+    } else if is_beside(stone, at) {
+      not is_drawn(repeat, pieces, at)
+    }
+  }
+}
+
+spec fn is_beside(rect: Rect, at: Spot) -> Bool {
+  (rect.left <= at.x < rect.right and (at.y == rect.bottom - 1 or at.y == rect.top))
+    or (rect.bottom <= at.y < rect.top and (at.x == rect.left - 1 or at.x == rect.right))
+}
+
+// Whether some repeat of the stone holds the spot.
+spec fn repeats_over(repeat: Repeat, stone: Rect, at: Spot) -> Bool {
+  any own: Spot {
+    holds(stone, own) and folded(repeat, own) == folded(repeat, at)
+  }
+}
+
+// No spot of a stone is a repeat of any other, in that stone or another.
+spec fn are_counted_once(repeat: Repeat, stones: [Rect]) -> Bool {
+  opaque
+  every i in 0..stones.size {
+    every j in 0..stones.size {
+      every a: Spot, b: Spot {
+        if holds(stones[i], a) and holds(stones[j], b) and folded(repeat, a) == folded(repeat, b) {
+          i == j and a == b
+        }
+      }
+    }
+  }
 }
 
 // Why a drawing isn't a pattern. The numbers are positions in the list of pieces.
@@ -27,18 +82,23 @@ pub type Flaw =
 // Pieces that touch across an edge of the panel, with no mortar between them, are one stone.
 pub fn Pattern.join(repeat: Repeat, mortar: Int, pieces: [Rect]) -> Pattern {
   require mortar > 0
+  claim if succeeds {
+    result.repeat == repeat and result.mortar == mortar and result.pieces == pieces
+  }
 
   if mortar >= min(repeat.width, repeat.height) { fail Flaw.mortar_too_wide }
   check_apart(repeat, pieces)
 
   var stones = List<Rect>(), joined = Set<Int>()
   for first in 0..pieces.size {
+    invariant every done in 0..first { joined.has(done) }
+
     if joined.has(first) { continue }
     moves = follow_stone(repeat, pieces, first)
-    parts = moves.map((index, move) => pieces[index].moved(move))
-    stone = bounds(parts)
-    if not stone.without(parts).is_empty() { fail Flaw.not_a_rectangle(moves.keys().sorted()) }
+    stone = assemble(pieces, moves)
+    spec before = joined
     joined.extend(moves.keys())
+    proof adding_a_stone(repeat, pieces, before, stones, moves, stone, joined)
     stones.push(stone)
   }
 
@@ -198,6 +258,24 @@ fn follow_stone(repeat: Repeat, pieces: [Rect], first: Int) -> Map<Int, Point> {
   }
 
   moves
+}
+
+// Returns the stone that the pieces make when they're moved into place.
+fn assemble(pieces: [Rect], moves: Map<Int, Point>) -> Rect {
+  claim if succeeds { is_made_of(result, pieces, moves) }
+
+  parts = moves.map((index, move) => pieces[index].moved(move))
+  stone = bounds(parts)
+  if not stone.without(parts).is_empty() { fail Flaw.not_a_rectangle(moves.keys().sorted()) }
+  prove every at: Spot {
+    if holds(stone, at) {
+      any part in parts { holds(part, at) }
+    }
+  } by {
+    prove layers(parts, Point { x: at.x, y: at.y }) > 0
+  }
+
+  stone
 }
 
 // Looks for a gap that's both wider and taller than a joint. It would be counted as mortar, but

@@ -51,3 +51,179 @@ spec fn is_assembled(repeat: Repeat, pieces: [Rect], moves: Map<Int, Point>) -> 
   are_placed(repeat, pieces, moves)
     and every index, _ in moves { is_followed(repeat, pieces, moves, index) }
 }
+
+// The moved pieces are inside the stone, and fill it.
+spec fn is_made_of(stone: Rect, pieces: [Rect], moves: Map<Int, Point>) -> Bool {
+  (every index, move in moves {
+    0 <= index < pieces.size
+      and stone.left <= pieces[index].left + move.x
+      and pieces[index].right + move.x <= stone.right
+      and stone.bottom <= pieces[index].bottom + move.y
+      and pieces[index].top + move.y <= stone.top
+  })
+    and every at: Spot {
+      if holds(stone, at) {
+        any index, move in moves {
+          0 <= index < pieces.size and holds(pieces[index], minus(at, spot(move)))
+        }
+      }
+    }
+}
+
+spec fn is_sound(repeat: Repeat, pieces: [Rect], moves: Map<Int, Point>, stone: Rect) -> Bool {
+  are_apart(repeat, pieces)
+    and is_assembled(repeat, pieces, moves)
+    and is_made_of(stone, pieces, moves)
+}
+
+// The piece that a spot is a repeat of, or -1 for mortar.
+spec fn piece_under(repeat: Repeat, pieces: [Rect], at: Spot) -> Int {
+  opaque
+
+  claim if is_drawn(repeat, pieces, at) {
+    0 <= result < pieces.size and holds(pieces[result], folded(repeat, at))
+  } else {
+    result == -1
+  }
+
+  home = folded(repeat, at)
+  pieces.find_where(piece => holds(piece, home)) else -1
+}
+
+// A spot is in the stone just when it's in one of the stone's pieces, in the right repeat.
+proof fn spot_of_stone(
+  repeat: Repeat,
+  pieces: [Rect],
+  moves: Map<Int, Point>,
+  stone: Rect,
+  at: Spot,
+) {
+  require is_sound(repeat, pieces, moves, stone)
+  claim holds(stone, at)
+    == (moves.get(piece_under(repeat, pieces, at)) is some(move)
+      and at == plus(folded(repeat, at), spot(move)))
+
+  prove every index, move in moves {
+    if holds(pieces[index], minus(at, spot(move))) {
+      folded(repeat, at) == minus(at, spot(move)) and piece_under(repeat, pieces, at) == index
+    }
+  } by {
+    folds_to(repeat, at, minus(at, spot(move)))
+  }
+}
+
+// If the drawing shows stone next to a spot of the stone, that's in the stone too.
+proof fn stone_runs_on(
+  repeat: Repeat,
+  pieces: [Rect],
+  moves: Map<Int, Point>,
+  stone: Rect,
+  at: Spot,
+  near: Spot,
+) {
+  require is_sound(repeat, pieces, moves, stone), holds(stone, at), is_drawn(repeat, pieces, near)
+  require (at.x - near.x).abs() + (at.y - near.y).abs() == 1
+  claim holds(stone, near)
+
+  spot_of_stone(repeat, pieces, moves, stone, at)
+  (index, next) = (piece_under(repeat, pieces, at), piece_under(repeat, pieces, near))
+  (from, to) = (minus(at, folded(repeat, at)), minus(near, folded(repeat, near)))
+  repeats_combine(repeat, to, from)
+  prove meets(pieces[index], pieces[next], minus(to, from))
+  prove if from == to {
+    index == next
+  } else {
+    is_contact(repeat, pieces, index, next, minus(to, from))
+  }
+
+  prove is_followed(repeat, pieces, moves, index)
+}
+
+proof fn stone_is_whole(repeat: Repeat, pieces: [Rect], moves: Map<Int, Point>, stone: Rect) {
+  require is_sound(repeat, pieces, moves, stone)
+  claim is_whole_stone(repeat, pieces, stone)
+
+  prove every at: Spot {
+    if is_beside(stone, at) and is_drawn(repeat, pieces, at) { holds(stone, at) }
+  } by {
+    inside = Spot {
+      x: min(max(at.x, stone.left), stone.right - 1),
+      y: min(max(at.y, stone.bottom), stone.top - 1),
+    }
+
+    stone_runs_on(repeat, pieces, moves, stone, inside, at)
+  }
+}
+
+proof fn stone_repeats_over_its_pieces(
+  repeat: Repeat,
+  pieces: [Rect],
+  moves: Map<Int, Point>,
+  stone: Rect,
+  at: Spot,
+) {
+  require is_sound(repeat, pieces, moves, stone)
+  claim repeats_over(repeat, stone, at) == moves.has(piece_under(repeat, pieces, at))
+
+  prove every own: Spot {
+    if holds(stone, own) and folded(repeat, own) == folded(repeat, at) {
+      moves.has(piece_under(repeat, pieces, at))
+    }
+  } by {
+    spot_of_stone(repeat, pieces, moves, stone, own)
+  }
+
+  if moves.get(piece_under(repeat, pieces, at)) is some(move) {
+    placed = plus(folded(repeat, at), spot(move))
+    folds_to(repeat, placed, folded(repeat, at))
+  }
+}
+
+// The stones so far are whole, and are made of just the pieces that have been joined.
+spec fn is_joined(repeat: Repeat, pieces: [Rect], joined: Set<Int>, stones: [Rect]) -> Bool {
+  is_closed(repeat, pieces, joined)
+    and (every stone in stones { is_whole_stone(repeat, pieces, stone) })
+    and are_counted_once(repeat, stones)
+    and every at: Spot {
+      joined.has(piece_under(repeat, pieces, at))
+        == any stone in stones { repeats_over(repeat, stone, at) }
+    }
+}
+
+proof fn adding_a_stone(
+  repeat: Repeat,
+  pieces: [Rect],
+  joined: Set<Int>,
+  stones: [Rect],
+  moves: Map<Int, Point>,
+  stone: Rect,
+  after: Set<Int>,
+) {
+  require is_joined(repeat, pieces, joined, stones), is_sound(repeat, pieces, moves, stone)
+  require every index, _ in moves { not joined.has(index) }
+  require every index: Int { after.has(index) == (joined.has(index) or moves.has(index)) }
+  claim is_joined(repeat, pieces, after, stones + [stone])
+
+  stone_is_whole(repeat, pieces, moves, stone)
+  prove is_closed(repeat, pieces, after)
+  prove every at: Spot {
+    repeats_over(repeat, stone, at) == moves.has(piece_under(repeat, pieces, at))
+  } by {
+    stone_repeats_over_its_pieces(repeat, pieces, moves, stone, at)
+  }
+
+  prove every a: Spot, b: Spot {
+    if holds(stone, a) and holds(stone, b) and folded(repeat, a) == folded(repeat, b) { a == b }
+  } by {
+    spot_of_stone(repeat, pieces, moves, stone, a)
+    spot_of_stone(repeat, pieces, moves, stone, b)
+  }
+
+  prove every at: Spot {
+    if holds(stone, at) {
+      every other in stones { not repeats_over(repeat, other, at) }
+    }
+  }
+
+  prove are_counted_once(repeat, stones + [stone])
+}
