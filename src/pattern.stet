@@ -13,7 +13,10 @@ pub type Pattern {
   pub readonly pieces: List<Rect>,  // As they were drawn.
   pub readonly stones: List<Rect>,  // One repeat of each. They may stick out of the panel.
 }
-  claim are_apart(@repeat, @pieces)
+  claim are_apart(@repeat, @pieces) and 0 < @mortar < min(@repeat.width, @repeat.height)
+
+  // No gap is both wider and taller than a joint.
+  claim every at: Spot { is_near_stone(@repeat, @mortar, @pieces, at) }
 
   // No stone takes in any mortar, and none stops short at the panel's edge.
   claim every stone in @stones { is_whole_stone(@repeat, @pieces, stone) }
@@ -29,6 +32,14 @@ pub type Pattern {
 // Whether the endless drawing shows stone at a spot, and not mortar.
 pub spec fn is_drawn(repeat: Repeat, pieces: [Rect], at: Spot) -> Bool {
   any piece in pieces { holds(piece, folded(repeat, at)) }
+}
+
+// Whether the drawing shows stone at a spot, or within a joint's width to the left and below.
+spec fn is_near_stone(repeat: Repeat, mortar: Int, pieces: [Rect], at: Spot) -> Bool {
+  opaque
+  any near: Spot {
+    0 <= at.x - near.x <= mortar and 0 <= at.y - near.y <= mortar and is_drawn(repeat, pieces, near)
+  }
 }
 
 // The drawing shows stone all over the rectangle, and mortar all along the outside of its edges.
@@ -281,15 +292,34 @@ fn assemble(pieces: [Rect], moves: Map<Int, Point>) -> Rect {
 // Looks for a gap that's both wider and taller than a joint. It would be counted as mortar, but
 // it's far more likely to be a stone that was left out of the drawing.
 fn find_hole(repeat: Repeat, mortar: Int, pieces: [Rect]) -> Point? {
+  proved require mortar > 0 and are_apart(repeat, pieces)
+  claim if result is none {
+    every at: Spot { is_near_stone(repeat, mortar, pieces, at) }
+  }
+
   var bedded = List<Rect>()
   for piece in pieces {
+    invariant every bed in bedded { is_bed(repeat, mortar, pieces, bed) }
+
     with_joints = Rect { ..piece, right: piece.right + mortar, top: piece.top + mortar }
-    for move in repeat.moves_onto(with_joints, repeat.panel()) {
-      bedded.push(with_joints.moved(move))
+    moves = repeat.moves_onto(with_joints, repeat.panel())
+    for move in moves {
+      bed = with_joints.moved(move)
+      proof piece_makes_a_bed(repeat, mortar, pieces, piece, spot(move), bed)
+      bedded.push(bed)
     }
   }
 
-  repeat.panel().without(bedded).first()?.origin()
+  holes = repeat.panel().without(bedded)
+  prove every at: Spot {
+    if holes.size == 0 { is_near_stone(repeat, mortar, pieces, at) }
+  } by {
+    home = folded(repeat, at)
+    prove layers(bedded, Point { x: home.x, y: home.y }) > 0
+    nearness_repeats(repeat, mortar, pieces, at)
+  }
+
+  holes.first()?.origin()
 }
 
 // Returns every stone of the endless pattern that overlaps the area, whole.

@@ -227,3 +227,42 @@ proof fn adding_a_stone(
 
   prove are_counted_once(repeat, stones + [stone])
 }
+
+spec fn is_bed(repeat: Repeat, mortar: Int, pieces: [Rect], bed: Rect) -> Bool {
+  every at: Spot {
+    if holds(bed, at) { is_near_stone(repeat, mortar, pieces, at) }
+  }
+}
+
+proof fn piece_makes_a_bed(
+  repeat: Repeat,
+  mortar: Int,
+  pieces: [Rect],
+  piece: Rect,
+  move: Spot,
+  bed: Rect,
+) {
+  require are_apart(repeat, pieces), pieces.has(piece), is_repeat(repeat, move), mortar > 0
+  require bed.left == piece.left + move.x, bed.right == piece.right + mortar + move.x
+  require bed.bottom == piece.bottom + move.y, bed.top == piece.top + mortar + move.y
+  claim is_bed(repeat, mortar, pieces, bed)
+
+  prove every at: Spot {
+    if holds(bed, at) { is_near_stone(repeat, mortar, pieces, at) }
+  } by {
+    home = Spot { x: min(at.x - move.x, piece.right - 1), y: min(at.y - move.y, piece.top - 1) }
+    folds_to(repeat, plus(home, move), home)
+  }
+}
+
+proof fn nearness_repeats(repeat: Repeat, mortar: Int, pieces: [Rect], at: Spot) {
+  require is_near_stone(repeat, mortar, pieces, folded(repeat, at))
+  claim is_near_stone(repeat, mortar, pieces, at)
+
+  move = minus(at, folded(repeat, at))
+  prove every near: Spot {
+    if is_drawn(repeat, pieces, near) { is_drawn(repeat, pieces, plus(near, move)) }
+  } by {
+    repeats_fold_alike(repeat, plus(near, move), near)
+  }
+}
