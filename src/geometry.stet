@@ -96,6 +96,13 @@ pub spec fn holds(rect: Rect, at: Spot) -> Bool {
   rect.left <= at.x < rect.right and rect.bottom <= at.y < rect.top
 }
 
+pub spec fn is_moved(rect: Rect, by: Spot, to: Rect) -> Bool {
+  to.left == rect.left + by.x
+    and to.right == rect.right + by.x
+    and to.bottom == rect.bottom + by.y
+    and to.top == rect.top + by.y
+}
+
 pub spec fn covers(rect: Rect, point: Point) -> Bool {
   rect.left <= point.x < rect.right and rect.bottom <= point.y < rect.top
 }
@@ -136,6 +143,8 @@ pub fn Rect.without(self, holes: [Rect]) -> List<Rect> {
   claim every point: Point {
     layers(result, point) == if covers(self, point) and layers(holes, point) == 0 { 1 } else { 0 }
   }
+
+  claim if every hole in holes { not @overlaps(hole) } { result == [self] }
 
   var parts: List<Rect> = [self]
   for hole in holes {

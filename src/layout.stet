@@ -1,9 +1,9 @@
 // A pattern laid over a wall.
 import ./gaps { upright_strips }
-import ./geometry { Point, Rect }
-import ./pattern { Pattern }
+import ./geometry { Point, Rect, covers, holds, is_moved, layers, plus, spot }
+import ./pattern { Pattern, is_drawn, is_whole_stone }
 import ./piece { Piece }
-import ./wall { Wall }
+import ./wall { Wall, is_masonry }
 
 pub data Layout {
   offset: Point,  // The point of the pattern that's at the wall's bottom left corner.
@@ -11,10 +11,56 @@ pub data Layout {
   mortar: List<Rect>,  // As upright strips.
 }
 
+// Whether the drawing shows stone at a point of the wall.
+spec fn shows_stone(pattern: Pattern, offset: Point, point: Point) -> Bool {
+  is_drawn(pattern.repeat, pattern.pieces, plus(spot(point), spot(offset)))
+}
+
+// Whether a stone on the wall is one of the drawing's, with all of its pieces joined.
+spec fn is_from_drawing(pattern: Pattern, offset: Point, stone: Rect) -> Bool {
+  any drawn: Rect {
+    is_moved(stone, spot(offset), drawn) and is_whole_stone(pattern.repeat, pattern.pieces, drawn)
+  }
+}
+
 pub fn Layout.new(pattern: Pattern, wall: Wall, offset: Point) -> Layout {
+  claim result.offset == offset
+
+  // Stone is laid exactly once wherever the drawing shows it on the masonry, and nowhere else.
+  claim every point: Point {
+    result.pieces.sum(piece => layers(piece.parts, point))
+      == Int(is_masonry(wall, point) and shows_stone(pattern, offset, point))
+  }
+
+  claim every piece in result.pieces { is_from_drawing(pattern, offset, piece.stone) }
+
   to_wall = Point { x: -offset.x, y: -offset.y }
-  stones = pattern.stones_on(wall.face.moved(offset))
-  pieces = stones.flat_map(stone => wall.cut(stone.moved(to_wall)))
+  area = wall.face.moved(offset)
+  stones = pattern.stones_on(area)
+  var pieces = List<Piece>()
+  for at, stone in stones {
+    invariant every point: Point {
+      pieces.sum(piece => layers(piece.parts, point))
+        == if is_masonry(wall, point) {
+          stones[..at].count(done => holds(done, plus(spot(point), spot(offset))))
+        } else {
+          0
+        }
+    }
+
+    pieces.append(wall.cut(stone.moved(to_wall)))
+  }
+
+  prove every point: Point {
+    if covers(wall.face, point) {
+      stones.count(stone => holds(stone, plus(spot(point), spot(offset))))
+        == Int(shows_stone(pattern, offset, point))
+    }
+  } by {
+    in_pattern = Point { x: point.x + offset.x, y: point.y + offset.y }
+    prove layers(stones, in_pattern) == Int(shows_stone(pattern, offset, point))
+  }
+
   mortar = upright_strips(wall.face, pieces.flat_map(piece => piece.parts) + wall.openings)
   Layout { offset, pieces, mortar }
 }

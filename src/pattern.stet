@@ -1,7 +1,7 @@
 // Turns the pieces that are drawn in a panel into whole stones.
 part proofs/pattern
 
-import ./geometry { Point, Rect, Spot, bounds, covers, holds, layers, minus, plus, spot }
+import ./geometry { Point, Rect, Spot, bounds, covers, holds, is_moved, layers, minus, plus, spot }
 import ./repeat {
   Repeat, folded, folds_by_a_repeat, folds_to, is_repeat, lands_on, only_small_repeat_is_zero,
   repeats_combine, repeats_fold_alike, times_listed,
@@ -324,5 +324,60 @@ fn find_hole(repeat: Repeat, mortar: Int, pieces: [Rect]) -> Point? {
 
 // Returns every stone of the endless pattern that overlaps the area, whole.
 pub fn Pattern.stones_on(self, area: Rect) -> List<Rect> {
-  @stones.flat_map(stone => @repeat.moves_onto(stone, area).map(move => stone.moved(move)))
+  claim every stone in result { is_whole_stone(@repeat, @pieces, stone) }
+  claim every point: Point {
+    if covers(area, point) {
+      layers(result, point) == Int(is_drawn(@repeat, @pieces, spot(point)))
+    }
+  }
+
+  var found = List<Rect>()
+  for index, stone in @stones {
+    invariant every point: Point {
+      if covers(area, point) {
+        layers(found, point)
+          == @stones[..index].count(done => repeats_over(@repeat, done, spot(point)))
+      }
+    }
+
+    found.append(@repeats_on(index, area))
+  }
+
+  prove every point: Point {
+    @stones.count(stone => repeats_over(@repeat, stone, spot(point)))
+      == Int(is_drawn(@repeat, @pieces, spot(point)))
+  }
+
+  found
+}
+
+fn Pattern.repeats_on(self, index: Int, area: Rect) -> List<Rect> {
+  require 0 <= index < @stones.size
+  claim every stone in result { is_whole_stone(@repeat, @pieces, stone) }
+  claim every point: Point {
+    if covers(area, point) {
+      layers(result, point) == Int(repeats_over(@repeat, @stones[index], spot(point)))
+    }
+  }
+
+  stone = @stones[index]
+  moves = @repeat.moves_onto(stone, area)
+  repeats = moves.map(move => stone.moved(move))
+  prove every at, move in moves {
+    is_repeat(@repeat, spot(move)) and is_whole_stone(@repeat, @pieces, repeats[at])
+  } by {
+    repeat_is_whole(@repeat, @pieces, stone, spot(move), repeats[at])
+  }
+
+  prove every point: Point {
+    if covers(area, point) {
+      layers(repeats, point) == Int(repeats_over(@repeat, stone, spot(point)))
+    }
+  } by {
+    prove layers(repeats, point)
+      == moves.count(move => holds(stone, minus(spot(point), spot(move))))
+    one_repeat_over_each_spot(self, index, area, moves, spot(point))
+  }
+
+  repeats
 }

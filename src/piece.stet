@@ -7,11 +7,33 @@ pub data Piece {
   parts: List<Rect>,  // These touch each other. One is enough, unless an opening notches the piece.
 }
 
+// No two of the pieces share a length of edge, which would make them one.
+pub spec fn are_separate(pieces: [Piece]) -> Bool {
+  every later in 0..pieces.size {
+    every earlier in 0..later { is_clear_of(pieces[earlier], pieces[later]) }
+  }
+}
+
+spec fn is_clear_of(piece: Piece, other: Piece) -> Bool {
+  every part in piece.parts {
+    every near in other.parts { not share_an_edge(part, near) }
+  }
+}
+
+spec fn share_an_edge(a: Rect, b: Rect) -> Bool {
+  ((a.right == b.left or b.right == a.left) and a.bottom < b.top and b.bottom < a.top)
+    or ((a.top == b.bottom or b.top == a.bottom) and a.left < b.right and b.left < a.right)
+}
+
 // Groups what's left of a stone into the pieces that hold together.
 pub fn separate(stone: Rect, parts: [Rect]) -> List<Piece> {
   claim every point: Point {
     result.sum(piece => layers(piece.parts, point)) == layers(parts, point)
   }
+
+  claim every piece in result { piece.stone == stone and piece.parts.size > 0 }
+  claim are_separate(result)
+  claim if parts.size == 1 { result.size == 1 and result[0].parts == parts }
 
   var pieces = List<Piece>()
   for part in parts { pieces = attach(pieces, Piece { stone, parts: [part] }) }
@@ -26,11 +48,29 @@ fn attach(pieces: [Piece], added: Piece) -> List<Piece> {
       == pieces.sum(piece => layers(piece.parts, point)) + layers(added.parts, point)
   }
 
+  claim every piece in result {
+    pieces.has(piece) or (piece.stone == added.stone and piece.parts.size >= added.parts.size)
+  }
+
+  claim if are_separate(pieces) { are_separate(result) }
+  claim if pieces.size == 0 { result == [added] }
+
   var joined = added, apart = List<Piece>()
   for at, other in pieces {
     invariant every point: Point {
       apart.sum(piece => layers(piece.parts, point)) + layers(joined.parts, point)
         == pieces[..at].sum(piece => layers(piece.parts, point)) + layers(added.parts, point)
+    }
+
+    invariant if are_separate(pieces) {
+      are_separate(apart)
+        and (every piece in apart { is_clear_of(piece, joined) })
+        and (every later in at..pieces.size {
+          every piece in apart { is_clear_of(piece, pieces[later]) }
+        })
+        and every later in at..pieces.size {
+          if is_clear_of(pieces[later], added) { is_clear_of(pieces[later], joined) }
+        }
     }
 
     if other.touches(added) { joined.parts.extend(other.parts) } else { apart.push(other) }
@@ -41,6 +81,8 @@ fn attach(pieces: [Piece], added: Piece) -> List<Piece> {
 }
 
 fn Piece.touches(self, other: Piece) -> Bool {
+  claim result == not is_clear_of(self, other)
+
   @parts.any(part => other.parts.any(near => near.touches(part)))
 }
 

@@ -1,6 +1,6 @@
 // A wall with its openings, and the cuts that fit a stone to it.
 import ./geometry { Point, Rect, covers, layers }
-import ./piece { Piece }
+import ./piece { Piece, are_separate }
 
 // What the masons won't accept.
 pub data Limits {
@@ -59,6 +59,12 @@ pub fn Wall.cut(self, stone: Rect) -> List<Piece> {
   claim every point: Point {
     result.sum(piece => layers(piece.parts, point))
       == if covers(stone, point) and is_masonry(self, point) { 1 } else { 0 }
+  }
+
+  // It stays in one piece wherever it holds together, and is whole if nothing cuts it.
+  claim are_separate(result) and every piece in result { piece.stone == stone }
+  claim if @face.contains(stone) and every opening in @openings { not opening.overlaps(stone) } {
+    result.size == 1 and result[0].parts == [stone]
   }
 
   inside = stone.intersection(@face) else return []

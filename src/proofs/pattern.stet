@@ -266,3 +266,52 @@ proof fn nearness_repeats(repeat: Repeat, mortar: Int, pieces: [Rect], at: Spot)
     repeats_fold_alike(repeat, plus(near, move), near)
   }
 }
+
+proof fn repeat_is_whole(repeat: Repeat, pieces: [Rect], stone: Rect, move: Spot, moved: Rect) {
+  require is_whole_stone(repeat, pieces, stone),
+    is_repeat(repeat, move),
+    is_moved(stone, move, moved)
+  claim is_whole_stone(repeat, pieces, moved)
+
+  prove every at: Spot {
+    is_drawn(repeat, pieces, at) == is_drawn(repeat, pieces, minus(at, move))
+  } by {
+    repeats_fold_alike(repeat, at, minus(at, move))
+  }
+}
+
+proof fn one_repeat_over_each_spot(
+  pattern: Pattern,
+  index: Int,
+  area: Rect,
+  moves: [Point],
+  at: Spot,
+) {
+  require 0 <= index < pattern.stones.size, holds(area, at)
+  require every move: Spot {
+    times_listed(moves, move)
+      == Int(is_repeat(pattern.repeat, move) and lands_on(pattern.stones[index], move, area))
+  }
+
+  claim moves.count(move => holds(pattern.stones[index], minus(at, spot(move))))
+    == Int(repeats_over(pattern.repeat, pattern.stones[index], at))
+
+  (repeat, stone) = (pattern.repeat, pattern.stones[index])
+  prove every move in moves { folded(repeat, minus(at, spot(move))) == folded(repeat, at) } by {
+    repeats_fold_alike(repeat, at, minus(at, spot(move)))
+  }
+
+  prove every own: Spot {
+    if holds(stone, own) and folded(repeat, own) == folded(repeat, at) {
+      moves.count(move => holds(stone, minus(at, spot(move)))) == 1
+    }
+  } by {
+    repeats_fold_alike(repeat, at, own)
+    only = minus(at, own)
+    count_same(
+      moves,
+      move => holds(stone, minus(at, spot(move))),
+      move => move.x == only.x and move.y == only.y,
+    )
+  }
+}
