@@ -1,8 +1,10 @@
 // A pattern laid over a wall.
+part proofs/layout
+
 import ./gaps { upright_strips }
 import ./geometry { Point, Rect, covers, holds, is_moved, layers, plus, spot }
-import ./pattern { Pattern, is_drawn, is_whole_stone }
-import ./piece { Piece }
+import ./pattern { Pattern, is_beside, is_drawn, is_whole_stone }
+import ./piece { Piece, are_separate, is_clear_of, share_an_edge }
 import ./wall { Wall, is_masonry }
 
 pub data Layout {
@@ -23,6 +25,10 @@ spec fn is_from_drawing(pattern: Pattern, offset: Point, stone: Rect) -> Bool {
   }
 }
 
+spec fn is_within_its_stone(piece: Piece) -> Bool {
+  every part in piece.parts { piece.stone.contains(part) }
+}
+
 pub fn Layout.new(pattern: Pattern, wall: Wall, offset: Point) -> Layout {
   claim result.offset == offset
 
@@ -32,7 +38,13 @@ pub fn Layout.new(pattern: Pattern, wall: Wall, offset: Point) -> Layout {
       == Int(is_masonry(wall, point) and shows_stone(pattern, offset, point))
   }
 
-  claim every piece in result.pieces { is_from_drawing(pattern, offset, piece.stone) }
+  // Each piece is cut from one of the drawing's stones, and there's mortar between any two. So no
+  // stone is counted as two pieces, unless an opening parts it.
+  claim every piece in result.pieces {
+    is_from_drawing(pattern, offset, piece.stone) and is_within_its_stone(piece)
+  }
+
+  claim are_separate(result.pieces)
 
   to_wall = Point { x: -offset.x, y: -offset.y }
   area = wall.face.moved(offset)
@@ -48,7 +60,22 @@ pub fn Layout.new(pattern: Pattern, wall: Wall, offset: Point) -> Layout {
         }
     }
 
-    pieces.append(wall.cut(stone.moved(to_wall)))
+    laid = stone.moved(to_wall)
+    added = wall.cut(laid)
+    proof cut_pieces_are_within(added, laid)
+    prove every point: Point {
+      if pieces.sum(piece => layers(piece.parts, point)) > 0 {
+        not covers(laid, point) and not is_beside(laid, spot(point))
+      }
+    } by {
+      in_pattern = Point { x: point.x + offset.x, y: point.y + offset.y }
+      prove stones[..at].count(done => covers(done, in_pattern)) > 0
+      prove is_drawn(pattern.repeat, pattern.pieces, spot(in_pattern))
+        and not covers(stone, in_pattern)
+    }
+
+    proof stay_separate(pieces, added, laid)
+    pieces.append(added)
   }
 
   prove every point: Point {

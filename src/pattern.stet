@@ -54,7 +54,7 @@ pub spec fn is_whole_stone(repeat: Repeat, pieces: [Rect], stone: Rect) -> Bool 
   }
 }
 
-spec fn is_beside(rect: Rect, at: Spot) -> Bool {
+pub spec fn is_beside(rect: Rect, at: Spot) -> Bool {
   (rect.left <= at.x < rect.right and (at.y == rect.bottom - 1 or at.y == rect.top))
     or (rect.bottom <= at.y < rect.top and (at.x == rect.left - 1 or at.x == rect.right))
 }

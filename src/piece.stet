@@ -14,13 +14,13 @@ pub spec fn are_separate(pieces: [Piece]) -> Bool {
   }
 }
 
-spec fn is_clear_of(piece: Piece, other: Piece) -> Bool {
+pub spec fn is_clear_of(piece: Piece, other: Piece) -> Bool {
   every part in piece.parts {
     every near in other.parts { not share_an_edge(part, near) }
   }
 }
 
-spec fn share_an_edge(a: Rect, b: Rect) -> Bool {
+pub spec fn share_an_edge(a: Rect, b: Rect) -> Bool {
   ((a.right == b.left or b.right == a.left) and a.bottom < b.top and b.bottom < a.top)
     or ((a.top == b.bottom or b.top == a.bottom) and a.left < b.right and b.left < a.right)
 }
