@@ -38,6 +38,19 @@ pub fn Layout.new(pattern: Pattern, wall: Wall, offset: Point) -> Layout {
       == Int(is_masonry(wall, point) and shows_stone(pattern, offset, point))
   }
 
+  // The mortar is the drawing's gaps, so each point of the wall is just one of the three.
+  claim every point: Point {
+    layers(result.mortar, point)
+      == Int(is_masonry(wall, point) and not shows_stone(pattern, offset, point))
+  }
+
+  claim every point: Point {
+    result.pieces.sum(piece => layers(piece.parts, point))
+        + layers(result.mortar, point)
+        + layers(wall.openings, point)
+      == Int(covers(wall.face, point))
+  }
+
   // Each piece is cut from one of the drawing's stones, and there's mortar between any two. So no
   // stone is counted as two pieces, unless an opening parts it.
   claim every piece in result.pieces {
@@ -88,6 +101,16 @@ pub fn Layout.new(pattern: Pattern, wall: Wall, offset: Point) -> Layout {
     prove layers(stones, in_pattern) == Int(shows_stone(pattern, offset, point))
   }
 
-  mortar = upright_strips(wall.face, pieces.flat_map(piece => piece.parts) + wall.openings)
+  mortar = upright_strips(wall.face, parts_of(pieces) + wall.openings)
   Layout { offset, pieces, mortar }
+}
+
+fn parts_of(pieces: [Piece]) -> List<Rect> {
+  claim every point: Point {
+    layers(result, point) == pieces.sum(piece => layers(piece.parts, point))
+  }
+
+  var parts = List<Rect>()
+  for piece in pieces { parts.extend(piece.parts) }
+  parts
 }
