@@ -63,14 +63,18 @@ pub fn Rect.intersection(self, other: Rect) -> Rect? {
   }
 }
 
-// Returns the smallest rectangle that contains them all.
+// Whether it's the smallest rectangle that contains them all.
+pub spec fn is_outline(outline: Rect, rects: [Rect]) -> Bool {
+  (every rect in rects { outline.contains(rect) })
+    and (any rect in rects { rect.left == outline.left })
+    and (any rect in rects { rect.bottom == outline.bottom })
+    and (any rect in rects { rect.right == outline.right })
+    and (any rect in rects { rect.top == outline.top })
+}
+
 pub fn bounds(rects: [Rect]) -> Rect {
   require not rects.is_empty()
-  claim every rect in rects { result.contains(rect) }
-  claim (any rect in rects { rect.left == result.left })
-    and any rect in rects { rect.right == result.right }
-  claim (any rect in rects { rect.bottom == result.bottom })
-    and any rect in rects { rect.top == result.top }
+  claim is_outline(result, rects)
 
   var outline = rects[0]
   for rect in rects {

@@ -1,6 +1,6 @@
 // A piece of stone as it's set in the wall.
 import ./gaps { upright_strips }
-import ./geometry { Point, Rect, bounds, layers }
+import ./geometry { Point, Rect, bounds, covers, is_outline, layers }
 
 pub data Piece {
   stone: Rect,        // The whole stone that it's cut from, in its place on the wall.
@@ -92,12 +92,26 @@ pub fn Piece.outline(self) -> Rect { bounds(@parts) }
 
 // What has to be cut out of the outline.
 pub fn Piece.notches(self) -> List<Rect> {
+  claim every outline: Rect, point: Point {
+    if is_outline(outline, @parts) {
+      layers(result, point) + layers(@parts, point) == Int(covers(outline, point))
+    }
+  }
+
   if @parts.size == 1 { [] } else { upright_strips(@outline(), @parts) }
+}
+
+pub spec fn is_thin_cut(part: Rect, stone: Rect, least: Int) -> Bool {
+  (width, height) = (part.right - part.left, part.top - part.bottom)
+  (width < least and width < stone.right - stone.left)
+    or (height < least and height < stone.top - stone.bottom)
 }
 
 // Whether a cut leaves any of the piece less than `least` wide or high. A stone that's drawn
 // thinner than that is no sliver, unless it's cut thinner still.
 pub fn Piece.is_sliver(self, least: Int) -> Bool {
+  claim if @parts is [part] { result == is_thin_cut(part, @stone, least) }
+
   (outline, notches) = (@outline(), @notches())
   thinnest(outline, notches) < min(least, @stone.height())
     or thinnest(outline.transposed(), notches.map(notch => notch.transposed()))
