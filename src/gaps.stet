@@ -18,12 +18,15 @@ type Sweep {
   claim every solid in @crossed { @solids.has(solid) }
   claim every strip in @strips { is_capped(@area, @solids, strip) }
 
-// A solid or the area's edge runs all along the strip's bottom, and all along its top.
-pub spec fn is_capped(area: Rect, solids: [Rect], strip: Rect) -> Bool {
+// A plumb line that runs through strips all the way is in just one of them, so a strip's height is
+// the whole length of its gap.
+pub spec fn are_unbroken(strips: [Rect]) -> Bool {
   opaque
-  every at: Spot {
-    if strip.left <= at.x < strip.right and (at.y == strip.bottom - 1 or at.y == strip.top) {
-      at.y == area.bottom - 1 or at.y == area.top or any solid in solids { holds(solid, at) }
+  every line: Rect {
+    if line.right == line.left + 1 and every point: Point {
+      if covers(line, point) { layers(strips, point) > 0 }
+    } {
+      any strip in strips { strip.contains(line) }
     }
   }
 }
@@ -37,7 +40,7 @@ pub fn upright_strips(area: Rect, solids: [Rect]) -> List<Rect> {
     layers(result, point) + layers(solids, point) == Int(covers(area, point))
   }
 
-  claim every strip in result { is_capped(area, solids, strip) }
+  claim are_unbroken(result)
 
   var starting = copy solids, ending = copy solids, ended = 0
   starting.sort_by_int(solid => solid.left)
@@ -80,7 +83,9 @@ pub fn upright_strips(area: Rect, solids: [Rect]) -> List<Rect> {
   }
 
   sweep.close(0, area.right)
-  widest(take sweep.strips, proof_only(area), proof_only(solids))
+  strips = widest(take sweep.strips, proof_only(area), proof_only(solids))
+  proof capped_strips_are_unbroken(area, solids, strips)
+  strips
 }
 
 fn Sweep.enter(edit self, solid: Rect) {

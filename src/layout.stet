@@ -1,7 +1,7 @@
 // A pattern laid over a wall.
 part proofs/layout
 
-import ./gaps { upright_strips }
+import ./gaps { are_unbroken, upright_strips }
 import ./geometry { Point, Rect, covers, holds, is_moved, layers, plus, spot }
 import ./pattern { Pattern, is_beside, is_drawn, is_whole_stone }
 import ./piece { Piece, are_separate, is_clear_of, share_an_edge }
@@ -50,6 +50,8 @@ pub fn Layout.new(pattern: Pattern, wall: Wall, offset: Point) -> Layout {
         + layers(wall.openings, point)
       == Int(covers(wall.face, point))
   }
+
+  claim are_unbroken(result.mortar)
 
   // Each piece is cut from one of the drawing's stones, and there's mortar between any two. So no
   // stone is counted as two pieces, unless an opening parts it.

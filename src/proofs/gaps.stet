@@ -18,6 +18,16 @@ spec fn alternate(area: Rect, gaps: [Gap], crossed: [Rect]) -> Bool {
     }
 }
 
+// A solid or the area's edge runs all along the strip's bottom, and all along its top.
+spec fn is_capped(area: Rect, solids: [Rect], strip: Rect) -> Bool {
+  opaque
+  every at: Spot {
+    if strip.left <= at.x < strip.right and (at.y == strip.bottom - 1 or at.y == strip.top) {
+      at.y == area.bottom - 1 or at.y == area.top or any solid in solids { holds(solid, at) }
+    }
+  }
+}
+
 // The line can move on to x without going backward, or past the end of a solid.
 spec fn is_at(sweep: Sweep, x: Int) -> Bool {
   (every gap in sweep.gaps { gap.since <= x }) and every solid in sweep.crossed { x <= solid.right }
@@ -66,5 +76,31 @@ proof fn first_to_end(sweep: Sweep, starting: [Rect], started: Int, ending: [Rec
   prove every solid: Rect {
     sweep.crossed.count_of(solid) + starting[started..].count_of(solid)
       == ending[ended..].count_of(solid)
+  }
+}
+
+proof fn capped_strips_are_unbroken(area: Rect, solids: [Rect], strips: [Rect]) {
+  require every point: Point {
+    layers(strips, point) + layers(solids, point) == Int(covers(area, point))
+  }
+
+  require every strip in strips { is_capped(area, solids, strip) }
+  claim are_unbroken(strips)
+
+  prove every line: Rect {
+    if line.right == line.left + 1 and every point: Point {
+      if covers(line, point) { layers(strips, point) > 0 }
+    } {
+      any strip in strips { strip.contains(line) }
+    }
+  } by {
+    foot = Point { x: line.left, y: line.bottom }
+    if strips.first_where(strip => covers(strip, foot)) is some(strip) {
+      above = Point { x: line.left, y: strip.top }
+      prove is_capped(area, solids, strip)
+      prove strip.top == area.top
+        or any solid in solids { holds(solid, Spot { x: above.x, y: above.y }) }
+      prove layers(strips, above) == 0
+    }
   }
 }
