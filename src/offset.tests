@@ -100,3 +100,29 @@ test "a finer offset is found even if only the mortar is measured so finely" {
   expect best == best_by_trying_all(pattern, built, 100)
   expect Layout(pattern, built, best).pieces.count(piece => piece.is_sliver(3000)) == 1
 }
+
+// The tests above only see the cheapest offset, so they'd seldom notice a wrong cost at another.
+test "a stone's zones lie on whole steps, and give its cost at every offset" (
+  seed: u32,
+  place: Place?,
+) {
+  set_time_limit(120s)
+  step = place?.step else 1
+  job = samples.job(seed).scaled(step)
+  (stone, built) = (job.drawing.stones[0], job.wall)
+  zones = Slider { width: stone.width(), height: stone.height(), step }.zones(built)
+  for zone in zones {
+    Rect { left, bottom, right, top } = zone.area
+    expect [left, bottom, right, top].all(side => side % step == 0)
+  }
+
+  for x in -stone.width() - step..=built.face.right + step by step {
+    for y in -stone.height() - step..=built.face.top + step by step {
+      pieces = built.cut(Rect(x, y, stone.width(), stone.height()))
+      over = zones.filter(zone => zone.area.overlaps(Rect(-x, -y, 1, 1)))
+      expect over.sum(zone => zone.cost.slivers)
+        == pieces.count(piece => piece.is_sliver(built.limits.sliver))
+      expect over.sum(zone => zone.cost.cuts) == pieces.count(piece => not piece.is_whole())
+    }
+  }
+}
