@@ -114,6 +114,20 @@ pub spec fn covers(rect: Rect, point: Point) -> Bool {
 // The number of rectangles that cover the point.
 pub spec fn layers(rects: [Rect], point: Point) -> Int { rects.count(rect => covers(rect, point)) }
 
+// Other claims use `contains` and `overlaps`, as the code does, so this says what they mean.
+pub proof fn comparisons_are_about_points(a: Rect, b: Rect) {
+  claim a.contains(b) == every point: Point {
+    if covers(b, point) { covers(a, point) }
+  }
+
+  claim a.overlaps(b) == any point: Point { covers(a, point) and covers(b, point) }
+
+  (first, last) = (Point { x: b.left, y: b.bottom }, Point { x: b.right - 1, y: b.top - 1 })
+  prove covers(b, first) and covers(b, last)
+  shared = Point { x: max(a.left, b.left), y: max(a.bottom, b.bottom) }
+  prove if a.overlaps(b) { covers(a, shared) and covers(b, shared) }
+}
+
 fn Rect.without_one(self, hole: Rect) -> List<Rect> {
   claim every point: Point {
     layers(result, point) == if covers(self, point) and not covers(hole, point) { 1 } else { 0 }
