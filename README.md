@@ -66,20 +66,41 @@ A **wall** has its size, its openings and the masons' limits.
 
 ## What's proved, checked and tested
 
-**Proved**, for all inputs:
-- When a stone is cut to the wall, the pieces hold exactly the part of it that's in the wall and in
-  no opening, with no part twice.
-- The search for a stone's repeats on an area misses none, with either kind of shift.
-- A wall's openings are inside it, and don't overlap.
-- The counts in the cutting list add up to the number of pieces laid.
+**Proved**, for any pattern, wall and offset, with either kind of shift:
+- **Joining.** In a drawing that's accepted, each stone is a rectangle that's drawn as stone all
+  over and has mortar all along its sides, however many of the panel's edges it crosses. All that's
+  drawn belongs to exactly one stone.
+- **Refusing.** No drawing is accepted if its pieces leave the panel, overlap or share an edge in
+  it, if they join into anything but rectangles, or if a gap is wider and taller than a joint. A
+  wall's openings are inside it, and don't overlap.
+- **Laying.** Each point of the wall is exactly one of stone, mortar and opening. Outside the
+  openings, it's stone where the drawing shows stone, and mortar where it shows a gap. Nothing is
+  laid outside the wall. Each piece is cut from one of the drawing's stones, no two pieces share an
+  edge, and a stone that nothing cuts stays whole.
+- **The cutting list.** Each piece is counted once, on a line that has its width, height and notches,
+  and the size of the stone that it's cut from. No line is there twice, and none is for a piece that
+  wasn't laid. A piece that's laid as one rectangle is marked as a sliver just when it is one.
+- **Long joints.** Each vertical joint is measured at its full length, across repeats. One that's too
+  long is reported, unless a longer one runs along its side, and no other is. So a wall that has one
+  is never passed as having none.
 
-**Checked on every run**, before anything is printed: no pieces overlap, and the stone in the cutting
-list, the mortar and the openings, each measured by itself, add up to the wall's area.
+The proofs are about these steps, each by itself, and about runs that finish. They start after the
+files are read, and stop before the report is put together and printed. They don't rule out a crash.
 
-**Only tested:** joining pieces into stones, putting their repeats on the wall once each, the sizes
-and notches in the list, slivers, long joints and four corners. These are compared with slow models
-on generated patterns and walls. The best offset is compared with trying every one. Reading the files
-and printing the report are tested by examples.
+**Checked on every run**, before anything is printed: the stone in the cutting list, the mortar as
+measured in the drawing's gaps, and the openings add up to the wall's area, so a lost stone would
+stop the program. The joints on the wall have to add up to the same mortar.
+
+**Only tested**, against slow models on small generated patterns and walls, which include pinwheels,
+stones longer than the panel and drawings with mistakes:
+- That a good drawing is accepted, and that a bad one gets the right reason.
+- The best offset, which is compared with trying every one, for drawings with 0 to 3 decimals.
+- The places where four corners meet.
+- Whether a notched piece is a sliver, that notched pieces which are alike share a line, and that a
+  stone which an opening parts is counted as separate pieces.
+- The printed report and the exit code, from the files on.
+
+The files' syntax, the messages and a wall of 160,000 stones are tested by examples.
 
 The whole wall is held in memory. With the example's pattern, 900,000 stones and 2,000 windows take
 about 5 seconds and 270 MB. The search for the offset grows with the panel's stones times the
