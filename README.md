@@ -79,7 +79,7 @@ A **wall** has its size, its openings and the masons' limits.
   edge, and a stone that nothing cuts stays whole.
 - **The cutting list.** Each piece is counted once, on a line that has its width, height and notches,
   and the size of the stone that it's cut from. No line is there twice, and none is for a piece that
-  wasn't laid. A piece that's laid as one rectangle is marked as a sliver just when it is one.
+  wasn't laid.
 - **Long joints.** Each vertical joint is measured at its full length, across repeats. One that's too
   long is reported, unless a longer one runs along its side, and no other is. So a wall that has one
   is never passed as having none.
@@ -96,8 +96,9 @@ stones longer than the panel and drawings with mistakes:
 - That a good drawing is accepted, and that a bad one gets the right reason.
 - The best offset, which is compared with trying every one, for drawings with 0 to 3 decimals.
 - The places where four corners meet.
-- Whether a notched piece is a sliver, that notched pieces which are alike share a line, and that a
-  stone which an opening parts is counted as separate pieces.
+- Which pieces are slivers. That's proved only for a piece that the program holds as one rectangle.
+- That pieces which are alike share a line, and that a stone which an opening parts is counted as
+  separate pieces.
 - The printed report and the exit code, from the files on.
 
 The files' syntax, the messages and a wall of 160,000 stones are tested by examples.
