@@ -140,6 +140,17 @@ test "a wall that can't be built is refused" with scenarios {
   })
 }
 
+test "a wall in millimetres under a pattern in metres is refused, and not laid" with scenarios {
+  with_tool(() => {
+    write_file("p", "units m\npanel 0.3 0.15\nmortar 0.01\npiece 0 0 0.29 0.14")
+    write_file("w", "units m\nwall 1200 450\nsliver 50\nlongest-joint 200")
+    expect run_command(each("p w", "p w --offset 0 0")) == refusal(
+      "w: this wall could take 12,007,001 stones, and the limit is 10,000,000; "
+        + "are both files measured in m?"
+    )
+  })
+}
+
 test "a damaged file gets a report or a refusal, and never a crash" (
   is_wall: Bool,
   position: u8,
