@@ -7,6 +7,10 @@ import ./pattern { Pattern, is_beside, is_drawn, is_whole_stone }
 import ./piece { Piece, are_separate, is_clear_of, share_an_edge }
 import ./wall { Wall, is_masonry }
 
+// Every stone is held in memory. This is far more than any real wall has, but a slip in the units
+// can ask for a million times too many.
+pub const stone_limit = 10_000_000
+
 pub data Layout {
   offset: Point,  // The point of the pattern that's at the wall's bottom left corner.
   pieces: List<Piece>,
@@ -30,6 +34,7 @@ spec fn is_within_its_stone(piece: Piece) -> Bool {
 }
 
 pub fn Layout.new(pattern: Pattern, wall: Wall, offset: Point) -> Layout {
+  proved require pattern.most_stones_on(wall.face) <= stone_limit
   claim result.offset == offset
 
   // Stone is laid exactly once wherever the drawing shows it on the masonry, and nowhere else.

@@ -7,6 +7,7 @@
 import ./cheapest { Cost, Zone, cheapest_point }
 import ./gaps { upright_strips }
 import ./geometry { Point, Rect }
+import ./layout { stone_limit }
 import ./length
 import ./pattern { Pattern }
 import ./wall { Wall }
@@ -14,6 +15,8 @@ import ./wall { Wall }
 // Returns the offset with the fewest slivers, and of those the one with the fewest cut pieces. It's
 // in the panel, and has no more decimal places than the drawings do.
 pub fn best_offset(pattern: Pattern, wall: Wall) -> Point {
+  proved require pattern.most_stones_on(wall.face) <= stone_limit
+
   step = step_of(pattern, wall)
   panel = pattern.repeat.panel()
   var folded = List<Zone>()

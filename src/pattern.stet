@@ -322,6 +322,15 @@ fn find_hole(repeat: Repeat, mortar: Int, pieces: [Rect]) -> Point? {
   holes.first()?.origin()
 }
 
+// No more stones than this overlap an area of that size, wherever it is.
+pub fn Pattern.most_stones_on(self, area: Rect) -> Int {
+  @stones.sum(stone => {
+    columns = (area.width() + stone.width()).ceil_div(@repeat.width)
+    rows = (area.height() + stone.height()).ceil_div(@repeat.height)
+    columns * rows
+  })
+}
+
 // Returns every stone of the endless pattern that overlaps the area, whole.
 pub fn Pattern.stones_on(self, area: Rect) -> List<Rect> {
   claim every stone in result { is_whole_stone(@repeat, @pieces, stone) }

@@ -58,3 +58,18 @@ test "wherever the panel's edges fall, the designer's stones are found again" (s
   area = Rect(-5, -5, 30, 30)
   expect samples.in_order(pattern.stones_on(area)) == samples.in_order(drawing.stones_on(area))
 }
+
+test "the most stones on an area is never too few, and at most a row and a column too many" (
+  seed: u32,
+) {
+  job = samples.job(seed)
+  (drawing, area) = (job.drawing, job.wall.face.moved(job.offset))
+  one_panel_larger = Rect {
+    ..area,
+    right: area.right + drawing.repeat.width,
+    top: area.top + drawing.repeat.height,
+  }
+
+  most = drawing.pattern().most_stones_on(job.wall.face)
+  expect drawing.stones_on(area).size <= most <= drawing.stones_on(one_panel_larger).size
+}
