@@ -9,6 +9,8 @@
 - **Is a notched stone with a thin arm a sliver?** Here it is, since the arm would break off.
 - **Should the offset also avoid bad joints?** The spec only asks for the fewest slivers, so joints
   are checked at the chosen offset, and play no part in choosing it.
+- **Is ten million stones enough?** The spec sets no limit, but every stone is held in memory, and a
+  slip in the units would fill it. So a wall that could take more is refused.
 
 ## Rules that must always hold
 1. A stone that crosses the edge of the repeat is counted as one stone.
@@ -25,6 +27,8 @@
   across its edges have to make a rectangle.
 - `mortar` has to be less than the panel's width and height. A shift may be negative, and a pattern
   has only one.
+- The limit on stones counts the whole face, openings included, and may count one row and one column
+  of panels more than are laid.
 - Doors and windows are treated alike. They have to be inside the wall, and may touch but not overlap.
 - Stones are cut flush with the wall's edges and its openings, with no joint added there.
 - A stone that an opening parts in two counts as two cut pieces. Offcuts aren't reused, and nothing

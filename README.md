@@ -103,6 +103,8 @@ stones longer than the panel and drawings with mistakes:
 
 The files' syntax, the messages and a wall of 160,000 stones are tested by examples.
 
-The whole wall is held in memory. With the example's pattern, 900,000 stones and 2,000 windows take
-about 5 seconds and 270 MB. The search for the offset grows with the panel's stones times the
-openings: 3,000 stones and 300 windows take half a minute and 3 GB. `--offset` skips the search.
+The whole wall is held in memory, so one that could take more than 10,000,000 stones is refused. With
+the example's pattern, 900,000 stones and 2,000 windows take about 5 seconds and 270 MB.
+
+The search for the offset grows with the panel's stones times the openings: 3,000 stones and 300
+windows take half a minute and 3 GB. `--offset` skips the search.

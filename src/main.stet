@@ -5,7 +5,7 @@ import cli
 import io
 import system
 import ./geometry { Point }
-import ./layout { Layout }
+import ./layout { Layout, stone_limit }
 import ./length
 import ./offset { best_offset }
 import ./pattern_file
@@ -44,6 +44,15 @@ fn read_offset(words: (Text, Text)) -> Point {
 fn plan(options: Options) -> Report {
   drawing = read_file(options.pattern, text => pattern_file.read(text))
   wall = read_file(options.wall, text => wall_file.read(text, drawing.units))
+  most_stones = drawing.pattern.most_stones_on(wall.face)
+  if most_stones > stone_limit {
+    fail BadInput {
+      message: "{options.wall.text()}: this wall could take {most_stones.with_commas()} stones, "
+        + "and the limit is {stone_limit.with_commas()}; "
+        + "are both files measured in {drawing.units}?",
+    }
+  }
+
   (start, source) = match options.offset {
     some(words) => (read_offset(words), OffsetSource.given)
     none => (best_offset(drawing.pattern, wall), OffsetSource.best)

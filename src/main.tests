@@ -151,6 +151,14 @@ test "a wall in millimetres under a pattern in metres is refused, and not laid" 
   })
 }
 
+test "the smallest stones on the largest wall are counted without overflow" with scenarios {
+  with_tool(() => {
+    write_file("p", "units m\npanel 0.002 0.002\nmortar 0.001\npiece 0 0 0.001 0.001")
+    write_file("w", "units m\nwall 1000000 1000000\nsliver 1\nlongest-joint 1")
+    expect run_command("p w").stderr.contains("could take 250,000,001,000,000,001 stones")
+  })
+}
+
 test "a damaged file gets a report or a refusal, and never a crash" (
   is_wall: Bool,
   position: u8,
