@@ -113,6 +113,13 @@ test "fractions of a unit stay exact, even on the largest wall" with scenarios {
   })
 }
 
+test "a door isn't lost when the comment above it ends in a carriage return" with scenarios {
+  with_tool(() => {
+    write_file("pasted", shed.replace("door", "# The way in\rdoor"))
+    expect run_command("bond pasted") == run_command("bond shed")
+  })
+}
+
 test "a bad command line or file is refused" with scenarios {
   with_tool(() => {
     expect run_command("bond x") == refusal("x: no such file or folder")
