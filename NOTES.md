@@ -23,6 +23,7 @@
 6. A drawing that can't be built is refused with the reason, and never gets a cutting list.
 
 ## Other rules
+- A line, and so a comment, ends at LF, CR LF, a lone CR or any other of Unicode's line breaks.
 - Pieces have to be inside the panel, and mustn't overlap or share an edge there. Those that join
   across its edges have to make a rectangle.
 - `mortar` has to be less than the panel's width and height. A shift may be negative, and a pattern

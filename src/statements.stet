@@ -9,9 +9,16 @@ pub data Statement { line: Int, keyword: Text, values: List<Text> }
 
 pub type Statements { all: List<Statement> }
 
+// Pasted text may end its lines in any of Unicode's ways, and a comment has to stop at each. CR LF
+// comes first, so that it counts as one.
+const line_endings: List<Text> = ["\r\n", "\r", "\u{b}", "\u{c}", "\u{85}", "\u{2028}", "\u{2029}"]
+
 pub fn Statements.read(text: Str, keywords: [Text]) -> Statements {
+  var plain: Text = text
+  for ending in line_endings { plain = plain.replace(ending, "\n") }
+
   var all = List<Statement>()
-  for index, line in text.trim_prefix("\u{feff}").lines() {
+  for index, line in plain.lines() {
     words: List<Text> = line.cut('#').0.words().map(word => copy word)
     keyword = words.first() else continue
     statement = Statement { line: index + 1, keyword, values: words[1..] }
