@@ -7,8 +7,19 @@
 - **What's a sliver, and how long is a long joint?** The spec gives no figures, and they depend on
   the stone and the units. So each wall's file has to state both.
 - **Is a notched stone with a thin arm a sliver?** Here it is, since the arm would break off.
+  But only level and plumb lines are measured, so a slanting neck, between two openings that nearly
+  meet corner to corner, isn't a sliver however thin it is.
+- **Should a stone that's nearly cut in two count as two slivers?** Here it's one while any neck
+  holds it together. So the search may prefer such a cut, and an offset that's finer than the
+  drawings can leave fewer slivers than the recommended one.
 - **Should the offset also avoid bad joints?** The spec only asks for the fewest slivers, so joints
   are checked at the chosen offset, and play no part in choosing it.
+- **Should `mortar` be checked against the drawing?** Here it's taken on trust. If it's too large,
+  such as 100 for 10, a missing stone is counted as mortar, and sound joints are reported as four
+  corners. One that's several stones wide also makes that check slow.
+- **Are arches, gables or sixteenths of an inch needed?** Openings are rectangles, so a curve or a
+  slope has to be drawn in steps, and very fine steps make the search slow. A sixteenth has four
+  decimal places, so it's refused.
 - **Is ten million stones enough?** The spec sets no limit, but every stone is held in memory, and a
   slip in the units would fill it. So a wall that could take more is refused.
 

@@ -71,7 +71,7 @@ A **wall** has its size, its openings and the masons' limits.
   over and has mortar all along its sides, however many of the panel's edges it crosses. All that's
   drawn belongs to exactly one stone.
 - **Refusing.** No drawing is accepted if its pieces leave the panel, overlap or share an edge in
-  it, if they join into anything but rectangles, or if a gap is wider and taller than a joint. A
+  it, if they join into anything but rectangles, or if a gap is wider and taller than `mortar`. A
   wall's openings are inside it, and don't overlap.
 - **Laying.** Each point of the wall is exactly one of stone, mortar and opening. Outside the
   openings, it's stone where the drawing shows stone, and mortar where it shows a gap. Nothing is
@@ -95,7 +95,8 @@ stop the program. The joints on the wall have to add up to the same mortar.
 stones longer than the panel and drawings with mistakes:
 - That a good drawing is accepted, and that a bad one gets the right reason.
 - The best offset, which is compared with trying every one, for drawings with 0 to 3 decimals.
-- The places where four corners meet.
+- The places where four corners meet, and that no long joint is listed twice.
+- That a wall within the limit on stones takes no more than that.
 - Which pieces are slivers. That's proved only for a piece that the program holds as one rectangle.
 - That pieces which are alike share a line, and that a stone which an opening parts is counted as
   separate pieces.
@@ -107,4 +108,6 @@ The whole wall is held in memory, so one that could take more than 10,000,000 st
 the example's pattern, 900,000 stones and 2,000 windows take about 5 seconds and 270 MB.
 
 The search for the offset grows with the panel's stones times the openings: 3,000 stones and 300
-windows take half a minute and 3 GB. `--offset` skips the search.
+windows take half a minute and 3 GB. It's also slow where many openings cut one stone: an arch
+that's 1,200 mm wide takes under a second in steps of 10 mm, and 18 seconds in steps of 2 mm.
+`--offset` skips the search.
