@@ -13,7 +13,8 @@
   holds it together. So the search may prefer such a cut, and an offset that's finer than the
   drawings can leave fewer slivers than the recommended one.
 - **Should the offset also avoid bad joints?** The spec only asks for the fewest slivers, so joints
-  are checked at the chosen offset, and play no part in choosing it.
+  are checked at the chosen offset, and play no part in choosing it. The recommended offset can
+  therefore have a bad joint where another with as few slivers has none.
 - **Should `mortar` be checked against the drawing?** Here it's taken on trust. If it's too large,
   such as 100 for 10, a missing stone is counted as mortar, and sound joints are reported as four
   corners. One that's several stones wide also makes that check slow.
