@@ -78,7 +78,7 @@ pub fn cutting_list(pieces: [Piece], sliver: Int) -> List<Item> {
   items
 }
 
-fn shape_of(piece: Piece, sliver: Int) -> Shape {
+pub fn shape_of(piece: Piece, sliver: Int) -> Shape {
   claim describes(result, piece, sliver)
 
   outline = piece.outline()

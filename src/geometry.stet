@@ -17,6 +17,9 @@ pub fn Rect.width(self) -> Int { @right - @left }
 pub fn Rect.height(self) -> Int { @top - @bottom }
 pub fn Rect.area(self) -> Int { @width() * @height() }
 
+// The same rectangle with its bottom left corner at 0, 0, so that those of one size are equal.
+pub fn Rect.size(self) -> Rect { Rect(0, 0, @width(), @height()) }
+
 pub fn Rect.moved(self, by: Point) -> Rect {
   Rect { left: @left + by.x, bottom: @bottom + by.y, right: @right + by.x, top: @top + by.y }
 }

@@ -322,6 +322,9 @@ fn find_hole(repeat: Repeat, mortar: Int, pieces: [Rect]) -> Point? {
   holes.first()?.origin()
 }
 
+// Each size of stone, once.
+pub fn Pattern.sizes(self) -> List<Rect> { Set.of(@stones.map(stone => stone.size())).keys() }
+
 // No more stones than this overlap an area of that size, wherever it is.
 pub fn Pattern.most_stones_on(self, area: Rect) -> Int {
   @stones.sum(stone => {

@@ -1,0 +1,45 @@
+// A slow model of the yard, which follows the rules for sawing word for word. It starts from the
+// squared paper and the designer's stones.
+import ./geometry { Rect }
+import ./grid { Grid, Patch }
+import ./samples { Job }
+
+pub data Sawn { width: Int, height: Int, patches: List<Patch> }
+
+pub fn outline_of(patch: Patch) -> Rect {
+  xs = patch.squares.map(square => square.0).sorted()
+  ys = patch.squares.map(square => square.1).sorted()
+  Rect { left: xs[0], bottom: ys[0], right: xs[xs.size - 1] + 1, top: ys[ys.size - 1] + 1 }
+}
+
+fn holds(width: Int, height: Int, patches: [Patch], kerf: Int) -> Bool {
+  outlines = patches.map(patch => outline_of(patch))
+  outlines.all(outline => outline.height() <= height)
+    and outlines.sum(outline => outline.width()) + kerf * (outlines.size - 1) <= width
+}
+
+pub fn saw(job: Job, kerf: Int) -> List<Sawn> {
+  in_turn = Grid(job).patches().filter(patch => patch.is_cut()).sorted_by(patch => {
+    outline = outline_of(patch)
+    (-outline.height(), -outline.width(), outline.bottom, outline.left)
+  })
+
+  var started = List<Sawn>()
+  for patch in in_turn {
+    earliest = started.find_where(on => holds(on.width, on.height, on.patches + [patch], kerf))
+    if earliest is some(index) {
+      started[index].patches.push(patch)
+    } else {
+      (width, height) = (patch.stone.width(), patch.stone.height())
+      started.push(Sawn { width, height, patches: [patch] })
+    }
+  }
+
+  started.map(sawn => {
+    fitting =
+      job.drawing.stones.filter(stone => holds(stone.width(), stone.height(), sawn.patches, kerf))
+    least = fitting.filter(stone => fitting.all(other => stone.area() <= other.area()))
+    narrowest = least.min_by(stone => stone.width()) else panic("it fitted when it was started")
+    Sawn { ..sawn, width: narrowest.width(), height: narrowest.height() }
+  })
+}
