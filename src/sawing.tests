@@ -1,8 +1,6 @@
 import ./layout { Layout }
 import ./samples
-import ./yard
-
-type Kerf = Int where 0 <= it <= 4
+import ./yard { Kerf }
 
 test "the plan is the model's" (seed: u32, kerf: Kerf) {
   job = samples.job(seed)
