@@ -18,6 +18,7 @@ None.
    order's totals.
 
 ## Other rules
+- An option that's given twice takes its last value.
 - A line, and so a comment, ends at LF, CR LF, a lone CR or any other of Unicode's line breaks.
 - The mortar is drawn: the rectangles are the stones' faces, and the gaps between them are mortar. A
   drawing without gaps (centre lines, or dry stone) is refused.

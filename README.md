@@ -2,7 +2,8 @@
 
 Lays a repeating pattern of stones over a wall with doors and windows. It prints the starting offset
 that leaves the fewest slivers, the cutting list, the areas of stone, mortar and openings, and any
-long vertical joints or places where four corners meet.
+long vertical joints or places where four corners meet. It can add the order for the yard, with a
+sawing plan that uses the offcuts.
 
     stet release -o out/stonelist
     out/stonelist examples/ashlar.pattern examples/porch.wall
@@ -37,6 +38,40 @@ from the bottom left of its piece. A bad joint is listed with its place on the w
 
 The exit code is 0 if the joints are good, 1 if some are bad (the list is still printed), 2 if the
 input is refused, and 3 if the output couldn't be written.
+
+## The order
+
+    out/stonelist examples/ashlar.pattern examples/porch.wall --order 5 --spare 5
+
+- `--order KERF` adds three sections after the report, and changes nothing in it. KERF is the width
+  that the saw takes: a length in the drawing's units, 0 or more, written like any in the files.
+- `--spare PERCENT` orders more of each size for breakage, rounded up. It's a whole number from 0 to
+  100, and 0 if left out. It needs `--order`.
+
+That run ends like this, with most of the plan left out here. All of it is in examples/porch.order.
+
+    Order (mm, kerf 5, spare 5%)
+    Width  Height  Whole  To cut  Spare  Total
+      390     215     11       9      1     21
+      490     140      9      23      2     34
+      290     140     13      10      2     25
+      390      65     28      16      3     47
+
+    Stone ordered (square mm)
+    Laid     5375175
+    Waste     546225
+    Spare     378300
+    Ordered  6299700
+
+    Sawing plan (mm)
+    Stone  Size       Piece      On the wall  Notes
+        1  390 x 215  390 x 215  2840, 805    notch 295 x 80 at 0, 135
+        4  390 x 215  330 x 215  0, 355
+        4  390 x 215  30 x 215   0, 1480      SLIVER
+
+Pieces with the same number are sawn from one stone, side by side, and none is turned. A piece's place
+on the wall is its outline's bottom left corner. The plan follows three fixed steps, which
+[NOTES.md](NOTES.md) gives, so it isn't always the least stone that would do.
 
 ## The two files
 

@@ -1,4 +1,4 @@
-// stonelist PATTERN WALL [--offset X Y]
+// stonelist PATTERN WALL [--offset X Y] [--order KERF [--spare PERCENT]]
 //
 // Exits with 1 if the wall has bad joints, 2 if the input is refused, and 3 if output was lost.
 import cli
@@ -8,6 +8,7 @@ import ./geometry { Point }
 import ./layout { Layout, stone_limit }
 import ./length
 import ./offset { best_offset }
+import ./order { Percent, Terms }
 import ./pattern_file
 import ./report { OffsetSource, Report }
 import ./statements { Mistake }
@@ -18,10 +19,16 @@ data Options {
   pattern: cli.File,      // the panel that repeats
   wall: cli.File,         // the wall, with its doors and windows
   offset: (Text, Text)?,  // start at this point of the pattern, and not at the best one
+  order: Text?,           // add the order and a sawing plan, for a saw that takes this width
+  spare: Text?,           // order this many percent more for breakage, from 0 to 100
 }
 
 Options is cli.Cli {
-  pattern as "PATTERN", wall as "WALL", offset as "--offset X Y"
+  pattern as "PATTERN",
+  wall as "WALL",
+  offset as "--offset X Y",
+  order as "--order KERF",
+  spare as "--spare PERCENT"
 }
 
 type BadInput { message: Text }
@@ -41,7 +48,27 @@ fn read_offset(words: (Text, Text)) -> Point {
   Point { x, y }
 }
 
+// Returns none if no order was asked for.
+fn read_terms(options: Options) -> Terms? {
+  if options.spare is not none and options.order is none {
+    fail BadInput { message: "--spare needs --order" }
+  }
+
+  Terms { kerf: read_kerf(try options.order), spare: read_spare(options.spare else "0") }
+}
+
+fn read_kerf(word: Str) -> Int {
+  if length.read(word) is some(kerf) and kerf >= 0 { return kerf }
+  fail BadInput { message: "--order has to be {length.description}, and can't be negative" }
+}
+
+fn read_spare(word: Str) -> Percent {
+  if word.to_int() is some(number) and Percent.of(number) is some(spare) { return spare }
+  fail BadInput { message: "--spare has to be a whole number from 0 to 100" }
+}
+
 fn plan(options: Options) -> Report {
+  terms = read_terms(options)
   drawing = read_file(options.pattern, text => pattern_file.read(text))
   wall = read_file(options.wall, text => wall_file.read(text, drawing.units))
   most_stones = drawing.pattern.most_stones_on(wall.face)
@@ -58,7 +85,7 @@ fn plan(options: Options) -> Report {
     none => (best_offset(drawing.pattern, wall), OffsetSource.best)
   }
 
-  Report(drawing.units, drawing.pattern, wall, Layout(drawing.pattern, wall, start), source)
+  Report(drawing.units, drawing.pattern, wall, Layout(drawing.pattern, wall, start), source, terms)
 }
 
 fn main() -> u8 {

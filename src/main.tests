@@ -133,6 +133,85 @@ test "a bad command line or file is refused" with scenarios {
   })
 }
 
+test "a bad kerf or percentage is refused by its option's name" with scenarios {
+  with_tool(() => {
+    kerf = each("-1", "-0.001", "0.0625", "1000000.001", "5mm", "")
+    expect run_command("bond shed --order={kerf}") == refusal(
+      "--order has to be a number within 1,000,000 of 0, with at most 3 decimal places, "
+        + "and can't be negative"
+    )
+    for spare in ["-1", "101", "2.5", "5%", "99999999999999999999"] {
+      expect run_command("bond shed --order 5 --spare {spare}")
+        == refusal("--spare has to be a whole number from 0 to 100")
+    }
+  })
+}
+
+test "--spare needs --order, and each needs a value" with scenarios {
+  with_tool(() => {
+    expect run_command("bond shed --spare 5") == refusal("--spare needs --order")
+    expect run_command("bond shed --spare 0") == refusal("--spare needs --order")
+    for (options, named) in [
+      ("--order", "--order"),
+      ("--order --spare 5", "--order"),
+      ("--order 1 --spare", "--spare"),
+    ] {
+      run = run_command("bond shed {options}")
+      expect run.exit_code == 2 and run.stdout == "" and run.stderr.contains(named)
+    }
+  })
+}
+
+test "an option that's given twice takes its last value" with scenarios {
+  with_tool(() => {
+    expect run_command("bond shed --order 1 --order 2") == run_command("bond shed --order 2")
+  })
+}
+
+test "the order changes nothing before it, whatever decimals the kerf has" with scenarios {
+  with_tool(() => {
+    write_file("stacked", bond.replace("shift right 150", ""))
+    (files, kerf) = (each("bond shed", "stacked shed"), each("0", "3.5", "0.001", "1000000"))
+    (plain, ordered) = (run_command(files), run_command("{files} --order {kerf}"))
+    expect ordered.exit_code == plain.exit_code
+    expect ordered.stdout.starts_with("{plain.stdout}\nOrder (mm, kerf {kerf}, spare 0%)\n")
+  })
+}
+
+test "an order of many times the largest wall is still exact" with scenarios {
+  with_tool(() => {
+    // The doors part the one stone in ten, and the kerf is too wide for any two parts to share.
+    doors = List.filled_by(9, index => "door {(index + 1) * 100_000} 0 1 1000000\n").join("")
+    write_file("p", "units m\npanel 1000000 1000000\nmortar 0.001\npiece 0 0 999999.999 999999.999")
+    write_file("w", "units m\nwall 1000000 1000000\nsliver 1\nlongest-joint 1000000\n{doors}")
+    expect run_command("p w --offset 0 0 --order 1000000 --spare 100").stdout.contains("""
+      Laid      999990998000.009001
+      Waste    9000008981999.991009
+      Spare     9999999980000.00001
+      Ordered  19999999960000.00002
+      """)
+  })
+}
+
+test "a wall that's all door needs no stone" with scenarios {
+  with_tool(() => {
+    write_file("gateway", shed.replace("door 400 0 200 200", "door 0 0 900 440"))
+    expect run_command("bond gateway --order 5 --spare 10").stdout.ends_with("""
+      Order (mm, kerf 5, spare 10%)
+      Width  Height  Whole  To cut  Spare  Total
+
+      Stone ordered (square mm)
+      Laid     0
+      Waste    0
+      Spare    0
+      Ordered  0
+
+      Sawing plan: none
+
+      """)
+  })
+}
+
 test "a wall that can't be built is refused" with scenarios {
   with_tool(() => {
     for (text, message) in [

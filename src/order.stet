@@ -1,16 +1,37 @@
 // Works out how many stones of each size the yard has to send.
 import ./cutting_list { Item }
 import ./geometry { Rect }
-import ./sawing { SawnStone }
+import ./sawing { Cut, SawnStone, sawing_plan }
 
-pub type Percent = Int where 0 <= it <= 100, "has to be a whole number from 0 to 100"
+pub type Percent = Int where 0 <= it <= 100
+
+pub data Terms {
+  kerf: Int,  // The width that the saw takes.
+  spare: Percent,
+} where kerf >= 0
+
+pub data Order { terms: Terms, lines: List<Line>, areas: OrderAreas, plan: List<SawnStone> }
+
+// `items` is the cutting list, and `laid` is the area of its stone.
+pub fn Order.new(
+  take cuts: List<Cut>,
+  items: [Item],
+  laid: Int,
+  sizes: [Rect],
+  terms: Terms,
+) -> Order {
+  plan = sawing_plan(cuts, sizes, terms.kerf)
+  lines = order_lines(items, plan, terms.spare)
+  areas = OrderAreas.measure(laid, plan, lines)
+  Order { terms, lines, areas, plan }
+}
 
 pub data Line { size: Rect, whole: Int = 0, to_cut: Int = 0, spare: Int = 0 }
 
 pub fn Line.total(self) -> Int { @whole + @to_cut + @spare }
 
 // The lines run from the tallest and widest down.
-pub fn order_lines(items: [Item], plan: [SawnStone], spare: Percent) -> List<Line> {
+fn order_lines(items: [Item], plan: [SawnStone], spare: Percent) -> List<Line> {
   var by_size = Map<Rect, Line>()
   for item in items {
     size = item.shape.outline
@@ -33,7 +54,7 @@ pub data OrderAreas { laid: i128, waste: i128, spare: i128, ordered: i128 }
 
 // What's laid is measured in the cutting list, the waste in the plan and the rest in the order. So
 // their sum is a real check, which stops the program before it prints an order that's short.
-pub fn OrderAreas.measure(laid: Int, plan: [SawnStone], lines: [Line]) -> OrderAreas {
+fn OrderAreas.measure(laid: Int, plan: [SawnStone], lines: [Line]) -> OrderAreas {
   areas = OrderAreas {
     laid,
     waste: plan.sum(stone => i128(stone.size.area() - stone.cuts.sum(cut => cut.shape.area()))),

@@ -4,7 +4,7 @@ import ./cutting_list { Shape, cutting_list }
 import ./geometry { Point }
 import ./layout { Layout }
 import ./samples
-import ./sawing { Cut, cuts_of, sawing_plan }
+import ./sawing { cuts_of }
 import ./yard { Kerf }
 
 test "the order and its areas are the model's" (seed: u32, kerf: Kerf, percent: Percent) {

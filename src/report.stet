@@ -7,7 +7,9 @@ import ./geometry { Point, Rect }
 import ./joints { long_joints }
 import ./layout { Layout }
 import ./length { area_text, point_text, size_text }
+import ./order { Order, OrderAreas, Terms }
 import ./pattern { Pattern }
+import ./sawing { SawnStone, cuts_of }
 import ./wall { Wall }
 
 pub table OffsetSource | note: Str {
@@ -25,6 +27,7 @@ pub data Report {
   areas: Areas,
   long_joints: List<Rect>,
   four_corners: List<Point>,
+  order: Order?,
 }
 
 pub fn Report.new(
@@ -33,11 +36,16 @@ pub fn Report.new(
   wall: Wall,
   take layout: Layout,
   source: OffsetSource,
+  terms: Terms?,
 ) -> Report {
   items = cutting_list(layout.pieces, wall.limits.sliver)
   areas = Areas.measure(pattern, wall, layout, items)
   long = long_joints(layout.mortar, wall.limits.longest_joint)
   meetings = four_corners(pattern, wall, layout.offset)
+  ordered = terms.map(given => {
+    Order(cuts_of(layout.pieces, wall.limits.sliver), items, areas.stone, pattern.sizes(), given)
+  })
+
   Report {
     units,
     pattern,
@@ -48,6 +56,7 @@ pub fn Report.new(
     areas,
     long_joints: long,
     four_corners: meetings,
+    order: ordered,
   }
 }
 
@@ -56,7 +65,20 @@ pub fn Report.has_bad_joints(self) -> Bool {
 }
 
 pub fn Report.text(self) -> Text {
-  [@summary(), @cutting_table(), @area_table(), @long_joint_table(), @corner_table()].join("\n")
+  var sections: List<Text> = [
+    @summary(),
+    @cutting_table(),
+    @area_table(),
+    @long_joint_table(),
+    @corner_table(),
+  ]
+  if @order is some(ordered) {
+    sections.push(@order_table(ordered))
+    sections.push(@order_area_table(ordered.areas))
+    sections.push(@sawing_table(ordered.plan))
+  }
+
+  sections.join("\n")
 }
 
 fn Report.summary(self) -> Text {
@@ -82,19 +104,22 @@ fn Report.cutting_table(self) -> Text {
   var rows: List<List<Text>> = [["Count", "Width", "Height", "Cut from", "Notes"]]
   for item in @items {
     shape = item.shape
-    var notes =
-      shape.notches.map(notch => "notch {size_text(notch)} at {point_text(notch.origin())}")
-    if shape.is_sliver { notes.insert(0, "SLIVER") }
     rows.push([
       "{item.count}",
       length.text(shape.outline.width()),
       length.text(shape.outline.height()),
       shape.cut_from.map(stone => size_text(stone)) else "whole",
-      notes.join("; "),
+      notes_on(shape),
     ])
   }
 
   "Cutting list ({@units})\n" + unicode.format_table(rows, [:right, :right, :right])
+}
+
+fn notes_on(shape: Shape) -> Text {
+  var notes = shape.notches.map(notch => "notch {size_text(notch)} at {point_text(notch.origin())}")
+  if shape.is_sliver { notes.insert(0, "SLIVER") }
+  notes.join("; ")
 }
 
 fn Report.area_table(self) -> Text {
@@ -126,6 +151,53 @@ fn Report.corner_table(self) -> Text {
     ["On the wall", "In the panel"],
     @four_corners.map(place => [point_text(place), @in_panel(place)]),
   )
+}
+
+fn Report.order_table(self, ordered: Order) -> Text {
+  var rows: List<List<Text>> = [["Width", "Height", "Whole", "To cut", "Spare", "Total"]]
+  for line in ordered.lines {
+    rows.push([
+      length.text(line.size.width()),
+      length.text(line.size.height()),
+      "{line.whole}",
+      "{line.to_cut}",
+      "{line.spare}",
+      "{line.total()}",
+    ])
+  }
+
+  "Order ({@units}, kerf {length.text(ordered.terms.kerf)}, spare {ordered.terms.spare}%)\n"
+    + unicode.format_table(rows, [:right, :right, :right, :right, :right, :right])
+}
+
+fn Report.order_area_table(self, totals: OrderAreas) -> Text {
+  rows: List<List<Text>> = [
+    ["Laid", area_text(totals.laid)],
+    ["Waste", area_text(totals.waste)],
+    ["Spare", area_text(totals.spare)],
+    ["Ordered", area_text(totals.ordered)],
+  ]
+
+  "Stone ordered (square {@units})\n" + unicode.format_table(rows, [:left, :right])
+}
+
+fn Report.sawing_table(self, plan: [SawnStone]) -> Text {
+  if plan.is_empty() { return "Sawing plan: none\n" }
+
+  var rows: List<List<Text>> = [["Stone", "Size", "Piece", "On the wall", "Notes"]]
+  for index, stone in plan {
+    for cut in stone.cuts {
+      rows.push([
+        "{index + 1}",
+        size_text(stone.size),
+        size_text(cut.shape.outline),
+        point_text(cut.place),
+        notes_on(cut.shape),
+      ])
+    }
+  }
+
+  "Sawing plan ({@units})\n" + unicode.format_table(rows, [:right])
 }
 
 // The place in the drawing that a point of the wall comes from, which is where to mend a fault.

@@ -1,9 +1,11 @@
-// The proofs start after the files are read, and stop before the report is written. This test goes
-// from end to end: it writes a generated job's files, runs the command, and reads what it prints.
+// The proofs start after the files are read, and stop before the report is written. These tests go
+// from end to end: they write a generated job's files, run the command, and read what it prints.
 import server/scenarios { run_command, write_file }
 import ./grid { Grid }
 import ./main
+import ./order { Percent }
 import ./samples { Job }
+import ./yard { Kerf }
 
 fn numbers(rect: Rect) -> Text { "{rect.left} {rect.bottom} {rect.width()} {rect.height()}" }
 
@@ -33,21 +35,27 @@ fn numbers_in(line: Str) -> List<Int> {
 // sliver.
 type Described = (List<(Int, Int)>, List<Int>, Bool)
 
+// The squares of an outline that are left by the notches in a row's notes.
+fn uncut_squares(width: Int, height: Int, row: Str) -> List<(Int, Int)> {
+  parts = row.split_text("notch").map(part => numbers_in(part))
+  notches = parts[1..].map(notch => Rect(notch[2], notch[3], notch[0], notch[1]))
+  var squares = List<(Int, Int)>()
+  for x in 0..width {
+    for y in 0..height {
+      if not notches.any(notch => notch.overlaps(Rect(x, y, 1, 1))) { squares.push((x, y)) }
+    }
+  }
+
+  squares
+}
+
 // What the yard would cut, if it followed the rows of the printed list.
 fn printed_pieces(rows: [Str]) -> Map<Described, Int> {
   var pieces = Map<Described, Int>()
   for row in rows {
     parts = row.split_text("notch").map(part => numbers_in(part))
     (count, width, height) = (parts[0][0], parts[0][1], parts[0][2])
-    notches = parts[1..].map(notch => Rect(notch[2], notch[3], notch[0], notch[1]))
-    var squares = List<(Int, Int)>()
-    for x in 0..width {
-      for y in 0..height {
-        if not notches.any(notch => notch.overlaps(Rect(x, y, 1, 1))) { squares.push((x, y)) }
-      }
-    }
-
-    piece: Described = (squares, parts[0][3..], row.contains("SLIVER"))
+    piece: Described = (uncut_squares(width, height, row), parts[0][3..], row.contains("SLIVER"))
     expect not pieces.has(piece) and row.contains("whole") == piece.1.is_empty()
     pieces[piece] = count
   }
@@ -101,6 +109,44 @@ test "the printed report is the model's wall" (seed: u32) with scenarios {
     expect run.exit_code
       == if expected_joints.is_empty() and expected_meetings.is_empty() { 0 } else { 1 }
   })
+}
+
+test "the printed order is the model's" (seed: u32, kerf: Kerf, percent: Percent) with scenarios {
+  job = samples.job(seed)
+  model = Grid(job)
+  scenarios.run(main.main, autostart: false, () => {
+    write_file("p", pattern_text(job))
+    write_file("w", wall_text(job.wall))
+    command = "p w --offset {job.offset.x} {job.offset.y}"
+    (plain, run) = (run_command(command), run_command("{command} --order {kerf} --spare {percent}"))
+    expect run.exit_code == plain.exit_code and run.stdout.starts_with("{plain.stdout}\n")
+    sections = run.stdout.split_text("\n\n").map(section => section.lines())
+    [_, _, _, _, _, lines, totals, plan] = sections else panic("the order adds three sections")
+
+    expect rows_of(lines) == yard.order_rows(job, kerf, percent)
+    expect totals[1..].flat_map(row => numbers_in(row)) == yard.order_areas(job, kerf, percent)
+
+    var expected = List<Planned>()
+    for index, sawn in yard.saw(job, kerf) {
+      for patch in sawn.patches {
+        is_sliver = model.is_sliver(patch, job.wall.limits.sliver)
+        expected.push(([index + 1, sawn.width, sawn.height], patch.squares.sorted(), is_sliver))
+      }
+    }
+
+    expect plan[min(2, plan.size)..].map(row => planned_piece(row)) == expected
+  })
+}
+
+// A stone's number and size, the squares of the wall that a piece of it fills, and whether that's a
+// sliver.
+type Planned = (List<Int>, List<(Int, Int)>, Bool)
+
+fn planned_piece(row: Str) -> Planned {
+  first = numbers_in(row)
+  (left, bottom) = (first[5], first[6])
+  squares = uncut_squares(first[3], first[4], row).map(((x, y)) => (left + x, bottom + y))
+  (first[..3], squares, row.contains("SLIVER"))
 }
 
 // The numbers below a section's title and heading.
