@@ -2,6 +2,7 @@
 import ./cutting_list { Shape, shape_of }
 import ./geometry { Point, Rect }
 import ./piece { Piece }
+import ./rooms { Rooms }
 
 // A cut piece, and where its outline's bottom left corner goes on the wall.
 pub data Cut { shape: Shape, place: Point }
@@ -32,15 +33,15 @@ pub fn sawing_plan(take cuts: List<Cut>, sizes: [Rect], kerf: Int) -> List<SawnS
 // The pieces come tallest first, so any stone that's been started is tall enough for the next.
 fn first_fit(cuts: [Cut], kerf: Int) -> List<SawnStone> {
   // A stone's room is the width of the widest piece that it could still take.
-  var stones = List<SawnStone>(), rooms = List<Int>()
+  var stones = List<SawnStone>(), rooms = Rooms(cuts.size)
   for cut in cuts {
     width = cut.shape.outline.width()
-    if rooms.find_where(room => room >= width) is some(index) {
+    if rooms.first_with(width) is some(index) {
       stones[index].cuts.push(cut)
-      rooms[index] -= width + kerf
+      rooms.set(index, rooms.get(index) - width - kerf)
     } else {
       size = cut.shape.cut_from else panic("a cut piece is cut from a stone")
-      rooms.push(size.width() - width - kerf)
+      rooms.set(stones.size, size.width() - width - kerf)
       stones.push(SawnStone { size, cuts: [cut] })
     }
   }

@@ -36,6 +36,14 @@ expect_exit 0 "$PROGRAM" "$examples/ashlar.pattern" large.wall
 expect_text out 'Openings  1200000000'
 expect_text out 'Wall      9000000000'
 
+# A band of 1,000,000 cut pieces, none of which leaves room for another. Trying each on every stone
+# that's been started would take minutes, where this takes a few seconds.
+printf 'units cm\npanel 1 0.4\nmortar 0.1\npiece 0 0 0.9 0.3\n' > band.pattern
+printf 'units cm\nwall 1000000 0.2\nsliver 0.1\nlongest-joint 1\n' > band.wall
+expect_exit 0 timeout 60 "$PROGRAM" band.pattern band.wall --offset 0 0 --order 0 --spare 1
+expect_text out '0.9     0.3      0  1000000  10000  1010000'
+expect_text out '1000000  0.9 x 0.3  0.9 x 0.2  999999, 0'
+
 if [ -w /dev/full ]; then
   code=0
   "$PROGRAM" "$examples/ashlar.pattern" "$examples/porch.wall" > /dev/full 2> err || code=$?
