@@ -1,5 +1,5 @@
 // Counts the pieces that are alike.
-import ./geometry { Point, Rect, Spot, covers, holds, is_outline, layers }
+import ./geometry { Point, Rect, Spot, covers, holds, is_outline, is_size_of, layers }
 import ./piece { Piece, is_thin_cut }
 
 // What the yard needs to know of a piece. Each rectangle is measured from the piece's bottom left.
@@ -13,7 +13,7 @@ pub data Shape {
 pub data Item { shape: Shape, count: Int }
 
 // Whether the yard, by cutting this shape, would get this piece.
-spec fn describes(shape: Shape, piece: Piece, sliver: Int) -> Bool {
+pub spec fn describes(shape: Shape, piece: Piece, sliver: Int) -> Bool {
   opaque
   (any outline: Rect {
     is_outline(outline, piece.parts)
@@ -26,13 +26,6 @@ spec fn describes(shape: Shape, piece: Piece, sliver: Int) -> Bool {
       piece.parts == [piece.stone]
     })
     and if piece.parts is [part] { shape.is_sliver == is_thin_cut(part, piece.stone, sliver) }
-}
-
-spec fn is_size_of(size: Rect, rect: Rect) -> Bool {
-  size.left == 0
-    and size.bottom == 0
-    and size.right == rect.right - rect.left
-    and size.top == rect.top - rect.bottom
 }
 
 // The notches, which are measured from the outline's corner, take just what isn't in the parts.

@@ -110,6 +110,13 @@ pub spec fn is_moved(rect: Rect, by: Spot, to: Rect) -> Bool {
     and to.top == rect.top + by.y
 }
 
+pub spec fn wide(rect: Rect) -> Int { rect.right - rect.left }
+pub spec fn tall(rect: Rect) -> Int { rect.top - rect.bottom }
+
+pub spec fn is_size_of(size: Rect, rect: Rect) -> Bool {
+  size.left == 0 and size.bottom == 0 and size.right == wide(rect) and size.top == tall(rect)
+}
+
 pub spec fn covers(rect: Rect, point: Point) -> Bool {
   rect.left <= point.x < rect.right and rect.bottom <= point.y < rect.top
 }

@@ -3,7 +3,7 @@ part proofs/layout
 
 import ./gaps { are_unbroken, upright_strips }
 import ./geometry { Point, Rect, covers, holds, is_moved, layers, plus, spot }
-import ./pattern { Pattern, is_beside, is_drawn, is_whole_stone }
+import ./pattern { Pattern, has_size_of, is_beside, is_drawn, is_whole_stone }
 import ./piece { Piece, are_separate, is_clear_of, share_an_edge }
 import ./wall { Wall, is_masonry }
 
@@ -29,7 +29,7 @@ spec fn is_from_drawing(pattern: Pattern, offset: Point, stone: Rect) -> Bool {
   }
 }
 
-spec fn is_within_its_stone(piece: Piece) -> Bool {
+pub spec fn is_within_its_stone(piece: Piece) -> Bool {
   every part in piece.parts { piece.stone.contains(part) }
 }
 
@@ -65,6 +65,7 @@ pub fn Layout.new(pattern: Pattern, wall: Wall, offset: Point) -> Layout {
   }
 
   claim are_separate(result.pieces)
+  claim every piece in result.pieces { has_size_of(pattern, piece.stone) }
 
   to_wall = Point { x: -offset.x, y: -offset.y }
   area = wall.face.moved(offset)

@@ -1,7 +1,7 @@
 // Works out how many stones of each size the yard has to send.
 import ./cutting_list { Item }
 import ./geometry { Rect }
-import ./sawing { Cut, SawnStone, sawing_plan }
+import ./sawing { Cut, SawnStone, is_sawable, sawing_plan, saws_all }
 
 pub type Percent = Int where 0 <= it <= 100
 
@@ -20,6 +20,9 @@ pub fn Order.new(
   sizes: [Rect],
   terms: Terms,
 ) -> Order {
+  proved require every cut in cuts { is_sawable(cut, sizes) }
+  claim result.terms == terms and saws_all(result.plan, old cuts, sizes, terms.kerf)
+
   plan = sawing_plan(cuts, sizes, terms.kerf)
   lines = order_lines(items, plan, terms.spare)
   areas = OrderAreas.measure(laid, plan, lines)

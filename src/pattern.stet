@@ -1,7 +1,10 @@
 // Turns the pieces that are drawn in a panel into whole stones.
 part proofs/pattern
 
-import ./geometry { Point, Rect, Spot, bounds, covers, holds, is_moved, layers, minus, plus, spot }
+import ./geometry {
+  Point, Rect, Spot, bounds, covers, holds, is_moved, is_size_of, layers, minus, plus, spot, tall,
+  wide,
+}
 import ./repeat {
   Repeat, folded, folds_by_a_repeat, folds_to, is_repeat, lands_on, only_small_repeat_is_zero,
   repeats_combine, repeats_fold_alike, times_listed,
@@ -323,7 +326,22 @@ fn find_hole(repeat: Repeat, mortar: Int, pieces: [Rect]) -> Point? {
 }
 
 // Each size of stone, once.
-pub fn Pattern.sizes(self) -> List<Rect> { Set.of(@stones.map(stone => stone.size())).keys() }
+pub fn Pattern.sizes(self) -> List<Rect> {
+  claim every size in result {
+    any stone in @stones { is_size_of(size, stone) }
+  }
+
+  claim every stone in @stones {
+    any size in result { is_size_of(size, stone) }
+  }
+
+  Set.of(@stones.map(stone => stone.size())).keys()
+}
+
+// Whether one of the pattern's stones is as wide and as tall as the rectangle.
+pub spec fn has_size_of(pattern: Pattern, rect: Rect) -> Bool {
+  any stone in pattern.stones { wide(stone) == wide(rect) and tall(stone) == tall(rect) }
+}
 
 // No more stones than this overlap an area of that size, wherever it is.
 pub fn Pattern.most_stones_on(self, area: Rect) -> Int {
@@ -337,6 +355,7 @@ pub fn Pattern.most_stones_on(self, area: Rect) -> Int {
 // Returns every stone of the endless pattern that overlaps the area, whole.
 pub fn Pattern.stones_on(self, area: Rect) -> List<Rect> {
   claim every stone in result { is_whole_stone(@repeat, @pieces, stone) }
+  claim every stone in result { has_size_of(self, stone) }
   claim every point: Point {
     if covers(area, point) {
       layers(result, point) == Int(is_drawn(@repeat, @pieces, spot(point)))
@@ -365,6 +384,7 @@ pub fn Pattern.stones_on(self, area: Rect) -> List<Rect> {
 
 fn Pattern.repeats_on(self, index: Int, area: Rect) -> List<Rect> {
   require 0 <= index < @stones.size
+  claim every stone in result { has_size_of(self, stone) }
   claim every stone in result { is_whole_stone(@repeat, @pieces, stone) }
   claim every point: Point {
     if covers(area, point) {

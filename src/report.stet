@@ -5,11 +5,11 @@ import ./corners { four_corners }
 import ./cutting_list { Item, Shape, cutting_list }
 import ./geometry { Point, Rect }
 import ./joints { long_joints }
-import ./layout { Layout }
+import ./layout { Layout, is_within_its_stone }
 import ./length { area_text, point_text, size_text }
 import ./order { Order, OrderAreas, Terms }
-import ./pattern { Pattern }
-import ./sawing { SawnStone, cuts_of }
+import ./pattern { Pattern, has_size_of }
+import ./sawing { Cut, SawnStone, are_cuts_of, cuts_are_sawable, cuts_of, saws_all }
 import ./wall { Wall }
 
 pub table OffsetSource | note: Str {
@@ -38,13 +38,28 @@ pub fn Report.new(
   source: OffsetSource,
   terms: Terms?,
 ) -> Report {
+  proved require every piece in layout.pieces {
+    has_size_of(pattern, piece.stone) and is_within_its_stone(piece)
+  }
+
+  claim result.order?.terms == terms
+  claim if result.order is some(made) {
+    any cuts: List<Cut> {
+      are_cuts_of(cuts, result.layout.pieces, wall.limits.sliver)
+        and saws_all(made.plan, cuts, pattern.sizes(), made.terms.kerf)
+    }
+  }
+
   items = cutting_list(layout.pieces, wall.limits.sliver)
   areas = Areas.measure(pattern, wall, layout, items)
   long = long_joints(layout.mortar, wall.limits.longest_joint)
   meetings = four_corners(pattern, wall, layout.offset)
-  ordered = terms.map(given => {
-    Order(cuts_of(layout.pieces, wall.limits.sliver), items, areas.stone, pattern.sizes(), given)
-  })
+  var ordered: Order? = none
+  if terms is some(given) {
+    (cuts, sizes) = (cuts_of(layout.pieces, wall.limits.sliver), pattern.sizes())
+    proof cuts_are_sawable(cuts, layout.pieces, wall.limits.sliver, sizes)
+    ordered = Order(cuts, items, areas.stone, sizes, given)
+  }
 
   Report {
     units,

@@ -1,6 +1,7 @@
 // Plans which stones the cut pieces are sawn from, so that offcuts are used.
-import ./cutting_list { Shape, shape_of }
-import ./geometry { Point, Rect }
+import ./cutting_list { Shape, describes, shape_of }
+import ./geometry { Point, Rect, is_outline, is_size_of, tall, wide }
+import ./layout { is_within_its_stone }
 import ./piece { Piece }
 import ./rooms { Rooms }
 
@@ -10,9 +11,30 @@ pub data Cut { shape: Shape, place: Point }
 // A stone to saw. Its pieces lie side by side in one row, and none is turned.
 pub data SawnStone { size: Rect, cuts: List<Cut> }
 
+// Whether a mason who cuts this shape, and sets it in this place, gets this piece of the wall.
+spec fn makes(cut: Cut, piece: Piece, sliver: Int) -> Bool {
+  describes(cut.shape, piece, sliver) and any outline: Rect {
+    is_outline(outline, piece.parts) and cut.place == outline.origin()
+  }
+}
+
+spec fn cut_pieces(pieces: [Piece]) -> [Piece] {
+  pieces.filter(piece => piece.parts != [piece.stone])
+}
+
+// There's one cut for each piece that isn't a whole stone, and no other.
+pub spec fn are_cuts_of(cuts: [Cut], pieces: [Piece], sliver: Int) -> Bool {
+  cuts.size == cut_pieces(pieces).size
+    and every index, cut in cuts { makes(cut, cut_pieces(pieces)[index], sliver) }
+}
+
 pub fn cuts_of(pieces: [Piece], sliver: Int) -> List<Cut> {
+  claim are_cuts_of(result, pieces, sliver)
+
   var cuts = List<Cut>()
-  for piece in pieces {
+  for at, piece in pieces {
+    invariant are_cuts_of(cuts, pieces[..at], sliver)
+
     if piece.is_whole() { continue }
     cuts.push(Cut { shape: shape_of(piece, sliver), place: piece.outline().origin() })
   }
@@ -20,21 +42,137 @@ pub fn cuts_of(pieces: [Piece], sliver: Int) -> List<Cut> {
   cuts
 }
 
+spec fn area_of(rect: Rect) -> Int { wide(rect) * tall(rect) }
+
+// The pieces' widths, with one kerf between each two neighbours.
+spec fn row_width(cuts: [Cut], kerf: Int) -> Int {
+  cuts.sum(cut => wide(cut.shape.outline)) + kerf * (cuts.size - 1)
+}
+
+spec fn holds_row(size: Rect, cuts: [Cut], kerf: Int) -> Bool {
+  (every cut in cuts { tall(cut.shape.outline) <= tall(size) })
+    and row_width(cuts, kerf) <= wide(size)
+}
+
+spec fn fits_its_stone(cut: Cut) -> Bool {
+  cut.shape.cut_from is some(size)
+    and wide(cut.shape.outline) <= wide(size)
+    and tall(cut.shape.outline) <= tall(size)
+}
+
+// The stone that the cutting list names is large enough for the piece, and is one of the sizes.
+pub spec fn is_sawable(cut: Cut, sizes: [Rect]) -> Bool {
+  fits_its_stone(cut) and cut.shape.cut_from is some(size) and sizes.has(size)
+}
+
+pub proof fn cuts_are_sawable(cuts: [Cut], pieces: [Piece], sliver: Int, sizes: [Rect]) {
+  require are_cuts_of(cuts, pieces, sliver)
+  require every piece in pieces {
+    is_within_its_stone(piece) and any size in sizes { is_size_of(size, piece.stone) }
+  }
+
+  claim every cut in cuts { is_sawable(cut, sizes) }
+
+  prove every index, cut in cuts { is_sawable(cut, sizes) } by {
+    piece = cut_pieces(pieces)[index]
+    prove pieces.has(piece) and piece.parts != [piece.stone]
+    prove is_sawable(cut, sizes) by { unfold describes(cut.shape, piece, sliver) }
+  }
+}
+
+spec fn times_planned(plan: [SawnStone], cut: Cut) -> Int {
+  plan.sum(stone => stone.cuts.count_of(cut))
+}
+
+// Each piece is in the plan exactly once, on a stone of one of the sizes that holds its pieces.
+pub spec fn saws_all(plan: [SawnStone], cuts: [Cut], sizes: [Rect], kerf: Int) -> Bool {
+  (every cut: Cut { times_planned(plan, cut) == cuts.count_of(cut) }) and every stone in plan {
+    stone.cuts.size > 0 and sizes.has(stone.size) and holds_row(stone.size, stone.cuts, kerf)
+  }
+}
+
+// No other size that holds the pieces has less area, or as much and is narrower.
+spec fn is_smallest(chosen: Rect, sizes: [Rect], cuts: [Cut], kerf: Int) -> Bool {
+  every size in sizes {
+    if holds_row(size, cuts, kerf) {
+      area_of(chosen) < area_of(size)
+        or (area_of(chosen) == area_of(size) and wide(chosen) <= wide(size))
+    }
+  }
+}
+
+spec fn is_tallest_first(cuts: [Cut]) -> Bool {
+  every later in 0..cuts.size {
+    every earlier in 0..later {
+      tall(cuts[earlier].shape.outline) >= tall(cuts[later].shape.outline)
+    }
+  }
+}
+
 // Puts each piece on a stone of one of the sizes. The stones are in the order they were started.
 pub fn sawing_plan(take cuts: List<Cut>, sizes: [Rect], kerf: Int) -> List<SawnStone> {
-  cuts.sort_by(cut => (-cut.shape.outline.top, -cut.shape.outline.right, cut.place.y, cut.place.x))
+  proved require every cut in cuts { is_sawable(cut, sizes) }
+  claim saws_all(result, old cuts, sizes, kerf)
+  claim every stone in result { is_smallest(stone.size, sizes, stone.cuts, kerf) }
+
+  // Sharing never costs stone. Each stone is no larger than its first piece would take by itself.
+  claim every stone in result {
+    stone.cuts[0].shape.cut_from is some(alone) and area_of(stone.size) <= area_of(alone)
+  }
+
+  cuts.sort_by(cut => {
+    (-cut.shape.outline.height(), -cut.shape.outline.width(), cut.place.y, cut.place.x)
+  })
+
   var stones = first_fit(cuts, kerf)
+  spec started = stones
 
   smallest_first = sizes.sorted_by(size => (size.area(), size.width()))
-  for edit stone in stones { stone.size = first_to_hold(smallest_first, stone.cuts, kerf) }
+  for at in 0..stones.size {
+    invariant stones.size == started.size and stones[at..] == started[at..]
+    invariant every cut: Cut { times_planned(stones, cut) == times_planned(started, cut) }
+    invariant every index in 0..at {
+      stones[index].cuts == started[index].cuts
+        and sizes.has(stones[index].size)
+        and holds_row(stones[index].size, stones[index].cuts, kerf)
+        and is_smallest(stones[index].size, sizes, stones[index].cuts, kerf)
+    }
+
+    stones[at].size = first_to_hold(smallest_first, stones[at].cuts, kerf)
+  }
+
   stones
+}
+
+// A stone as it's started, in the size that its first piece is cut from.
+spec fn is_started(stone: SawnStone, cuts: [Cut], kerf: Int) -> Bool {
+  stone.cuts.size > 0
+    and stone.cuts[0].shape.cut_from == stone.size
+    and cuts.has(stone.cuts[0])
+    and holds_row(stone.size, stone.cuts, kerf)
 }
 
 // The pieces come tallest first, so any stone that's been started is tall enough for the next.
 fn first_fit(cuts: [Cut], kerf: Int) -> List<SawnStone> {
+  proved require is_tallest_first(cuts) and every cut in cuts { fits_its_stone(cut) }
+  claim every cut: Cut { times_planned(result, cut) == cuts.count_of(cut) }
+  claim every stone in result { is_started(stone, cuts, kerf) }
+
   // A stone's room is the width of the widest piece that it could still take.
   var stones = List<SawnStone>(), rooms = Rooms(cuts.size)
-  for cut in cuts {
+  for at, cut in cuts {
+    invariant stones.size <= at and cuts.size <= rooms.capacity
+    invariant every one: Cut { times_planned(stones, one) == cuts[..at].count_of(one) }
+    invariant every stone in stones { is_started(stone, cuts, kerf) }
+    invariant every stone in stones {
+      every later in at..cuts.size { tall(cuts[later].shape.outline) <= tall(stone.size) }
+    }
+
+    invariant every index in stones.size..rooms.capacity { rooms.all()[index] == 0 }
+    invariant every index, stone in stones {
+      rooms.all()[index] == wide(stone.size) - row_width(stone.cuts, kerf) - kerf
+    }
+
     width = cut.shape.outline.width()
     if rooms.first_with(width) is some(index) {
       stones[index].cuts.push(cut)
@@ -50,8 +188,16 @@ fn first_fit(cuts: [Cut], kerf: Int) -> List<SawnStone> {
 }
 
 fn first_to_hold(sizes: [Rect], cuts: [Cut], kerf: Int) -> Rect {
-  width = cuts.sum(cut => cut.shape.outline.width() + kerf) - kerf
-  height = cuts[0].shape.outline.height()
-  sizes.first_where(size => size.width() >= width and size.height() >= height)
-    else panic("the size that the stone was started as holds its pieces")
+  proved require any size in sizes { holds_row(size, cuts, kerf) }
+  claim any index, size in sizes {
+    size == result
+      and holds_row(size, cuts, kerf)
+      and every earlier in 0..index { not holds_row(sizes[earlier], cuts, kerf) }
+  }
+
+  width = cuts.sum(cut => cut.shape.outline.width()) + kerf * (cuts.size - 1)
+  height = cuts.map(cut => cut.shape.outline.height()).max() else panic("a stone has a piece")
+  first = sizes.find_where(size => size.width() >= width and size.height() >= height)
+  prove first is not none
+  sizes[first else panic("the size that the stone was started as holds its pieces")]
 }
