@@ -7,7 +7,7 @@ import ./geometry { Point, Rect }
 import ./joints { long_joints }
 import ./layout { Layout, is_within_its_stone }
 import ./length { area_text, point_text, size_text }
-import ./order { Order, OrderAreas, Terms }
+import ./order { Order, OrderAreas, Terms, orders_all }
 import ./pattern { Pattern, has_size_of }
 import ./sawing { Cut, SawnStone, are_cuts_of, cuts_are_sawable, cuts_of, saws_all }
 import ./wall { Wall }
@@ -48,6 +48,10 @@ pub fn Report.new(
       are_cuts_of(cuts, result.layout.pieces, wall.limits.sliver)
         and saws_all(made.plan, cuts, pattern.sizes(), made.terms.kerf)
     }
+  }
+
+  claim if result.order is some(made) {
+    orders_all(made.lines, result.items, made.plan) and made.areas.laid == result.areas.stone
   }
 
   items = cutting_list(layout.pieces, wall.limits.sliver)
