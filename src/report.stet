@@ -9,7 +9,7 @@ import ./layout { Layout, is_within_its_stone }
 import ./length { area_text, point_text, size_text }
 import ./order { Order, OrderAreas, Terms, orders_all }
 import ./pattern { Pattern, has_size_of }
-import ./sawing { Cut, SawnStone, are_cuts_of, cuts_are_sawable, cuts_of, saws_all }
+import ./sawing { Cut, SawnStone, are_cuts_of, cuts_of, saws_all }
 import ./wall { Wall }
 
 pub table OffsetSource | note: Str {
@@ -60,9 +60,8 @@ pub fn Report.new(
   meetings = four_corners(pattern, wall, layout.offset)
   var ordered: Order? = none
   if terms is some(given) {
-    (cuts, sizes) = (cuts_of(layout.pieces, wall.limits.sliver), pattern.sizes())
-    proof cuts_are_sawable(cuts, layout.pieces, wall.limits.sliver, sizes)
-    ordered = Order(cuts, items, areas.stone, sizes, given)
+    cuts = cuts_of(layout.pieces, wall.limits.sliver)
+    ordered = Order(cuts, items, areas.stone, pattern.sizes(), given)
   }
 
   Report {

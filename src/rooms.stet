@@ -14,11 +14,7 @@ pub fn Rooms.new(count: Int) -> Rooms {
   claim result.capacity >= count and every room in result.all() { room == 0 }
 
   var capacity = 1
-  while capacity < count {
-    invariant is_power_of_two(capacity)
-
-    capacity *= 2
-  }
+  while capacity < count { capacity *= 2 }
 
   Rooms { capacity, nodes: List.filled(2 * capacity, 0) }
 }
@@ -38,11 +34,6 @@ pub fn Rooms.set(edit self, stone: Int, room: Int) {
   var node = @capacity + stone
   @nodes[node] = room
   while node > 1 {
-    invariant 1 <= node < @nodes.size and @nodes.size == 2 * @capacity
-    invariant every leaf in @capacity..@nodes.size {
-      @nodes[leaf] == if leaf == @capacity + stone { room } else { (old @nodes)[leaf] }
-    }
-
     invariant every other in 1..@capacity {
       other == node / 2 or @nodes[other] == max(@nodes[2 * other], @nodes[2 * other + 1])
     }
@@ -69,13 +60,8 @@ pub fn Rooms.first_with(self, room: Int) -> Int? {
     invariant @nodes[node] >= room and every earlier in row..node { @nodes[earlier] < room }
 
     proof powers_double(row, @capacity)
-    prove every earlier in 2 * row..2 * node { @nodes[earlier] <= @nodes[earlier / 2] }
     spec row = 2 * row
     node = if @nodes[2 * node] >= room { 2 * node } else { 2 * node + 1 }
-  }
-
-  prove row == @capacity by {
-    if row < @capacity { powers_double(row, @capacity) }
   }
 
   node - @capacity

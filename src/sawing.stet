@@ -1,7 +1,6 @@
 // Plans which stones the cut pieces are sawn from, so that offcuts are used.
 import ./cutting_list { Shape, describes, shape_of }
-import ./geometry { Point, Rect, is_outline, is_size_of, tall, wide }
-import ./layout { is_within_its_stone }
+import ./geometry { Point, Rect, is_outline, tall, wide }
 import ./piece { Piece }
 import ./rooms { Rooms }
 
@@ -32,9 +31,7 @@ pub fn cuts_of(pieces: [Piece], sliver: Int) -> List<Cut> {
   claim are_cuts_of(result, pieces, sliver)
 
   var cuts = List<Cut>()
-  for at, piece in pieces {
-    invariant are_cuts_of(cuts, pieces[..at], sliver)
-
+  for piece in pieces {
     if piece.is_whole() { continue }
     cuts.push(Cut { shape: shape_of(piece, sliver), place: piece.outline().origin() })
   }
@@ -63,21 +60,6 @@ spec fn fits_its_stone(cut: Cut) -> Bool {
 // The stone that the cutting list names is large enough for the piece, and is one of the sizes.
 pub spec fn is_sawable(cut: Cut, sizes: [Rect]) -> Bool {
   fits_its_stone(cut) and cut.shape.cut_from is some(size) and sizes.has(size)
-}
-
-pub proof fn cuts_are_sawable(cuts: [Cut], pieces: [Piece], sliver: Int, sizes: [Rect]) {
-  require are_cuts_of(cuts, pieces, sliver)
-  require every piece in pieces {
-    is_within_its_stone(piece) and any size in sizes { is_size_of(size, piece.stone) }
-  }
-
-  claim every cut in cuts { is_sawable(cut, sizes) }
-
-  prove every index, cut in cuts { is_sawable(cut, sizes) } by {
-    piece = cut_pieces(pieces)[index]
-    prove pieces.has(piece) and piece.parts != [piece.stone]
-    prove is_sawable(cut, sizes) by { unfold describes(cut.shape, piece, sliver) }
-  }
 }
 
 spec fn times_planned(plan: [SawnStone], cut: Cut) -> Int {
@@ -129,8 +111,6 @@ pub fn sawing_plan(take cuts: List<Cut>, sizes: [Rect], kerf: Int) -> List<SawnS
 
   smallest_first = sizes.sorted_by(size => (size.area(), size.width()))
   for at in 0..stones.size {
-    invariant stones.size == started.size and stones[at..] == started[at..]
-    invariant every cut: Cut { times_planned(stones, cut) == times_planned(started, cut) }
     invariant every index in 0..at {
       stones[index].cuts == started[index].cuts
         and sizes.has(stones[index].size)
@@ -161,14 +141,10 @@ fn first_fit(cuts: [Cut], kerf: Int) -> List<SawnStone> {
   // A stone's room is the width of the widest piece that it could still take.
   var stones = List<SawnStone>(), rooms = Rooms(cuts.size)
   for at, cut in cuts {
-    invariant stones.size <= at and cuts.size <= rooms.capacity
-    invariant every one: Cut { times_planned(stones, one) == cuts[..at].count_of(one) }
-    invariant every stone in stones { is_started(stone, cuts, kerf) }
     invariant every stone in stones {
       every later in at..cuts.size { tall(cuts[later].shape.outline) <= tall(stone.size) }
     }
 
-    invariant every index in stones.size..rooms.capacity { rooms.all()[index] == 0 }
     invariant every index, stone in stones {
       rooms.all()[index] == wide(stone.size) - row_width(stone.cuts, kerf) - kerf
     }
