@@ -97,7 +97,9 @@ A **wall** has its size, its openings and the masons' limits.
     door 400 0 900 2100        # x, y, width and height
     window 1800 900 800 1200
 
-[NOTES.md](NOTES.md) says exactly what counts as a sliver, a long joint and four corners.
+[NOTES.md](NOTES.md) says exactly what counts as a sliver, a long joint and four corners, and states
+the limits: `mortar` is taken on trust, slivers are measured level and plumb, along each unbroken run
+of stone, and there are no arches or sixteenths.
 
 ## What's proved, checked and tested
 
@@ -118,13 +120,21 @@ A **wall** has its size, its openings and the masons' limits.
 - **Long joints.** Each vertical joint is measured at its full length, across repeats. One that's too
   long is reported, unless a longer one runs along its side, and no other is. So a wall that has one
   is never passed as having none.
+- **The sawing plan.** Every cut piece is in it exactly once, with its size, notches and place on the
+  wall, and nothing else is. Each stone is one of the pattern's sizes and holds its pieces, kerfs
+  included. Of the sizes that would, it has the least area, and of equals it's the narrowest. So it
+  never has more area than the stone that its first piece would have taken by itself.
+- **The order.** Each size of whole or planned stone has one line, which counts just the cutting
+  list's whole stones and the plan's stones of that size. Its spares are the percentage of those,
+  rounded up. Laid is the report's Stone area.
 
 The proofs are about these steps, each by itself, and about runs that finish. They start after the
-files are read, and stop before the report is put together and printed. They don't rule out a crash.
+files are read, and stop before the report is written out and printed. They don't rule out a crash.
 
 **Checked on every run**, before anything is printed: the stone in the cutting list, the mortar as
 measured in the drawing's gaps, and the openings add up to the wall's area, so a lost stone would
-stop the program. The joints on the wall have to add up to the same mortar.
+stop the program. The joints on the wall have to add up to the same mortar. With `--order`, Laid,
+Waste and Spare have to add up to the area of the order's totals.
 
 **Only tested**, against slow models on small generated patterns and walls, which include pinwheels,
 stones longer than the panel and drawings with mistakes:
@@ -135,12 +145,18 @@ stones longer than the panel and drawings with mistakes:
 - Which pieces are slivers. That's proved only for a piece that the program holds as one rectangle.
 - That pieces which are alike share a line, and that a stone which an opening parts is counted as
   separate pieces.
-- The printed report and the exit code, from the files on.
+- Which pieces share a stone, and the sequence of the plan's lines and the order's.
+- The order's totals and areas, and that it has no line for a size that isn't needed.
+- The printed report, order and exit code, from the files on.
 
-The files' syntax, the messages and a wall of 160,000 stones are tested by examples.
+The files' syntax, the options, the messages, a wall of 160,000 stones and an order for 1,000,000 cut
+pieces are tested by examples.
 
 The whole wall is held in memory, so one that could take more than 10,000,000 stones is refused. With
 the example's pattern, 900,000 stones and 2,000 windows take about 5 seconds and 270 MB.
+
+With 200,000 cut pieces, `--order` adds less than a second, or up to two if the pattern has 40,000
+sizes. With ten million it adds 8 seconds, and the run takes 6 GB in place of 2.
 
 The search for the offset grows with the panel's stones times the openings: 3,000 stones and 300
 windows take half a minute and 3 GB. It's also slow where many openings cut one stone: an arch
