@@ -1,7 +1,13 @@
 # Notes
 
 ## Open questions about the spec
-None.
+1. **What should a piece get if no stone is wide enough for all of its trim?** With `--trim 10`, a piece
+   of 285 would be sawn to 295, which can't be done if the widest stone is 290. Rule 7 comes first, so
+   it's sawn to 290, and has only 5 to trim. Only its `Saw to` shows that. Should the plan flag it, or
+   the run be refused?
+2. **Is the whole trim worth a larger stone?** If that pattern also has a stone of 490, the piece gets
+   its 295, and step 3 orders a 490 for it. No other piece shares that stone, since it was full in
+   step 2. Stopping at the 290 would save stone, but give less than the trim that was asked for.
 
 ## Rules that must always hold
 1. A stone that crosses the edge of the repeat is counted as one stone.
@@ -13,7 +19,8 @@ None.
    that's recommended.
 6. A drawing that can't be built is refused with the reason, and never gets a cutting list.
 7. The order builds the wall: every cut piece is in the sawing plan exactly once, on a stone of one of
-   the pattern's sizes that holds its pieces, and every whole or planned stone is ordered.
+   the pattern's sizes that holds its pieces as they're sawn, and every whole or planned stone is
+   ordered.
 8. Laid is the report's Stone area, and Laid, Waste and Spare add up exactly to the area of the
    order's totals.
 
@@ -27,7 +34,8 @@ None.
   that check slow.
 - Each wall's file has to state its limits for slivers and long joints. There are no defaults.
 - There are no arches or gables. Openings are rectangles, so a curve or a slope is drawn in steps.
-- There are no sixteenths. A length with four decimal places is refused, and that includes the kerf.
+- There are no sixteenths. A length with four decimal places is refused, and that includes the kerf
+  and the trim.
 - Pieces have to be inside the panel, and mustn't overlap or share an edge there. Those that join
   across its edges have to make a rectangle.
 - `mortar` has to be less than the panel's width and height. A shift may be negative, and a pattern
@@ -47,7 +55,7 @@ None.
   corner to corner, isn't one however thin it is.
 - Offsets are tried both sideways and upward, to the last decimal place that any length in the two
   files uses, not counting zeros at its end. A tie goes to the fewest cut pieces, then the smallest
-  x, and then the smallest y. The kerf plays no part.
+  x, and then the smallest y. The kerf and the trim play no part.
 - Joints don't steer the offset. The recommended one can have a bad joint where another with as few
   slivers has none.
 - Joints are checked on the wall as it's laid, so a fault in a part of the pattern that the wall
@@ -58,21 +66,32 @@ None.
   upward, and none is cut off. With even joints, that's a stagger of one joint's width or less.
 
 ### The order
-- The kerf is a length like any other, from 0 to 1,000,000. The spares are a whole percentage from 0
-  to 100. Any other value, or `--spare` without `--order`, is refused with the option's name.
+- The kerf and the trim are lengths like any other, from 0 to 1,000,000. The spares are a whole
+  percentage from 0 to 100. Any other value, or `--trim` or `--spare` without `--order`, is refused
+  with the option's name.
 - Every cut piece is sawn, slivers included, and takes up its whole outline, so nothing is cut from a
   notch. Nothing is turned. Pieces lie side by side in one row along a stone.
-- A stone holds its pieces if none is taller than it, and their widths, with one kerf between each two
-  neighbours, come to no more than its width.
+- A piece whose outline is narrower than the stone that the cutting list says it's cut from is sawn
+  wider by the trim, once, even if both its ends are cut. Any other is sawn to its outline's width. No
+  height changes.
+- If none of the pattern's sizes would hold a piece with all its trim, it's sawn to the width of the
+  widest size that's tall enough for it.
+- A stone holds its pieces if none is taller than it, and the widths that they're sawn to, with one
+  kerf between each two neighbours, come to no more than its width.
 - The sawing plan is made in three steps:
-  1. The cut pieces are taken tallest first, then widest, then lowest on the wall, then leftmost. A
-     piece's place is its outline's bottom left corner.
+  1. The cut pieces are taken tallest first, then widest as sawn, then lowest on the wall, then
+     leftmost. A piece's place is its outline's bottom left corner.
   2. Each goes on the earliest started stone, of any size, that holds it along with the pieces already
      there. If none does, it starts a stone of the size that the cutting list says it's cut from.
+     If its trim makes it too wide for that size, it has the stone to itself, and step 3 finds one
+     that holds it.
   3. Each stone is then changed to the size of least area that holds its pieces, and of equals the
      narrowest. That may be any of the pattern's sizes, even one that the wall doesn't show.
 - Stones are numbered from 1 as they were started, and their pieces are listed as they were put on.
 - A stone in the plan counts as one to cut, even if its only piece happens to be just its size.
 - The order has a line for each size that's needed, tallest first, then widest. A size's spares are
   the percentage of its whole and to-cut stones together, rounded up.
-- Waste is all that's sawn off the stones to cut, which includes kerfs and notches.
+- Waste is all that's sawn off the stones to cut, which includes kerfs, notches and what's trimmed
+  off on site.
+- With `--trim`, even of 0, the order's heading gives the trim, and the plan has a `Saw to` column.
+  Piece, the place on the wall and the notes describe the finished piece.
