@@ -5,13 +5,18 @@ import ./geometry { Point }
 import ./layout { Layout }
 import ./samples
 import ./sawing { cuts_of }
-import ./yard { Kerf }
+import ./yard { Kerf, Trim }
 
-test "the order and its areas are the model's" (seed: u32, kerf: Kerf, percent: Percent) {
-  job = samples.job(seed)
+test "the order and its areas are the model's" (
+  seed: u32,
+  kerf: Kerf,
+  most: Trim,
+  percent: Percent,
+) {
+  (job, trim) = (samples.job(seed), each(0, most))
   (pattern, sliver) = (job.drawing.pattern(), job.wall.limits.sliver)
   pieces = Layout(pattern, job.wall, job.offset).pieces
-  plan = sawing_plan(cuts_of(pieces, sliver), pattern.sizes(), kerf)
+  plan = sawing_plan(cuts_of(pieces, sliver, pattern.sizes(), trim), pattern.sizes(), kerf)
   lines = order_lines(cutting_list(pieces, sliver), plan, percent)
   rows: List<List<Int>> = lines.map(line => [
     line.size.width(),
@@ -22,9 +27,10 @@ test "the order and its areas are the model's" (seed: u32, kerf: Kerf, percent: 
     line.total(),
   ])
 
-  expect rows == yard.order_rows(job, kerf, percent)
+  expect rows == yard.order_rows(job, kerf, trim, percent)
 
-  [laid, waste, spare, ordered] = yard.order_areas(job, kerf, percent) else panic("there are four")
+  [laid, waste, spare, ordered] =
+    yard.order_areas(job, kerf, trim, percent) else panic("there are four")
   expect OrderAreas.measure(laid, plan, lines) == OrderAreas { laid, waste, spare, ordered }
 }
 
@@ -33,7 +39,7 @@ fn measure_after(slip: fn(edit List<SawnStone>, edit List<Line>)) -> OrderAreas 
   size = Rect(0, 0, 9, 9)
   shape = Shape { outline: Rect(0, 0, 4, 9), notches: [], cut_from: size, is_sliver: false }
   var plan: List<SawnStone> = [
-    SawnStone { size, cuts: [Cut { shape, place: Point { x: 10, y: 0 } }] },
+    SawnStone { size, cuts: [Cut { shape, place: Point { x: 10, y: 0 }, saw_width: 4 }] },
   ]
   var lines: List<Line> = [Line { size, whole: 1, to_cut: 1, spare: 1 }]
   slip(edit plan, edit lines)

@@ -60,8 +60,9 @@ pub fn Report.new(
   meetings = four_corners(pattern, wall, layout.offset)
   var ordered: Order? = none
   if terms is some(given) {
-    cuts = cuts_of(layout.pieces, wall.limits.sliver)
-    ordered = Order(cuts, items, areas.stone, pattern.sizes(), given)
+    sizes = pattern.sizes()
+    cuts = cuts_of(layout.pieces, wall.limits.sliver, sizes, trim: 0)
+    ordered = Order(cuts, items, areas.stone, sizes, given)
   }
 
   Report {

@@ -123,11 +123,11 @@ test "the printed order is the model's" (seed: u32, kerf: Kerf, percent: Percent
     sections = run.stdout.split_text("\n\n").map(section => section.lines())
     [_, _, _, _, _, lines, totals, plan] = sections else panic("the order adds three sections")
 
-    expect rows_of(lines) == yard.order_rows(job, kerf, percent)
-    expect totals[1..].flat_map(row => numbers_in(row)) == yard.order_areas(job, kerf, percent)
+    expect rows_of(lines) == yard.order_rows(job, kerf, 0, percent)
+    expect totals[1..].flat_map(row => numbers_in(row)) == yard.order_areas(job, kerf, 0, percent)
 
     var expected = List<Planned>()
-    for index, sawn in yard.saw(job, kerf) {
+    for index, sawn in yard.saw(job, kerf, 0) {
       for patch in sawn.patches {
         is_sliver = model.is_sliver(patch, job.wall.limits.sliver)
         expected.push(([index + 1, sawn.width, sawn.height], patch.squares.sorted(), is_sliver))

@@ -4,8 +4,11 @@ import ./geometry { Point, Rect, is_outline, tall, wide }
 import ./piece { Piece }
 import ./rooms { Rooms }
 
-// A cut piece, and where its outline's bottom left corner goes on the wall.
-pub data Cut { shape: Shape, place: Point }
+pub data Cut {
+  shape: Shape,    // The finished piece.
+  place: Point,    // Where its outline's bottom left corner goes on the wall.
+  saw_width: Int,  // Its outline's width, and any extra that's trimmed off on site.
+}
 
 // A stone to saw. Its pieces lie side by side in one row, and none is turned.
 pub data SawnStone { size: Rect, cuts: List<Cut> }
@@ -27,23 +30,38 @@ pub spec fn are_cuts_of(cuts: [Cut], pieces: [Piece], sliver: Int) -> Bool {
     and every index, cut in cuts { makes(cut, cut_pieces(pieces)[index], sliver) }
 }
 
-pub fn cuts_of(pieces: [Piece], sliver: Int) -> List<Cut> {
+pub fn cuts_of(pieces: [Piece], sliver: Int, sizes: [Rect], trim: Int) -> List<Cut> {
   claim are_cuts_of(result, pieces, sliver)
 
   var cuts = List<Cut>()
   for piece in pieces {
     if piece.is_whole() { continue }
-    cuts.push(Cut { shape: shape_of(piece, sliver), place: piece.outline().origin() })
+    shape = shape_of(piece, sliver)
+    saw_width = width_to_saw(shape, sizes, trim)
+    cuts.push(Cut { shape, place: piece.outline().origin(), saw_width })
   }
 
   cuts
 }
 
+// A piece that's narrower than its stone gets the trim, or as much of it as any size has room for.
+fn width_to_saw(shape: Shape, sizes: [Rect], trim: Int) -> Int {
+  stone = shape.cut_from else panic("a cut piece is cut from a stone")
+  wanted = shape.outline.width() + if shape.outline.width() < stone.width() { trim } else { 0 }
+  var widest = stone.width()
+  for size in sizes {
+    if widest >= wanted { break }
+    if size.height() >= shape.outline.height() { widest = max(widest, size.width()) }
+  }
+
+  min(wanted, widest)
+}
+
 spec fn area_of(rect: Rect) -> Int { wide(rect) * tall(rect) }
 
-// The pieces' widths, with one kerf between each two neighbours.
+// The widths that the pieces are sawn to, with one kerf between each two neighbours.
 spec fn row_width(cuts: [Cut], kerf: Int) -> Int {
-  cuts.sum(cut => wide(cut.shape.outline)) + kerf * (cuts.size - 1)
+  cuts.sum(cut => cut.saw_width) + kerf * (cuts.size - 1)
 }
 
 spec fn holds_row(size: Rect, cuts: [Cut], kerf: Int) -> Bool {
@@ -57,9 +75,15 @@ spec fn fits_its_stone(cut: Cut) -> Bool {
     and tall(cut.shape.outline) <= tall(size)
 }
 
-// The stone that the cutting list names is large enough for the piece, and is one of the sizes.
+// The stone that the cutting list names is large enough for the finished piece, and is one of the
+// sizes. It or another is large enough for the piece as it's sawn.
 pub spec fn is_sawable(cut: Cut, sizes: [Rect]) -> Bool {
-  fits_its_stone(cut) and cut.shape.cut_from is some(size) and sizes.has(size)
+  fits_its_stone(cut)
+    and (cut.shape.cut_from is some(named) and sizes.has(named))
+    and wide(cut.shape.outline) <= cut.saw_width
+    and any size in sizes {
+      cut.saw_width <= wide(size) and tall(cut.shape.outline) <= tall(size)
+    }
 }
 
 spec fn times_planned(plan: [SawnStone], cut: Cut) -> Int {
@@ -99,12 +123,11 @@ pub fn sawing_plan(take cuts: List<Cut>, sizes: [Rect], kerf: Int) -> List<SawnS
 
   // Sharing never costs stone. Each stone is no larger than its first piece would take by itself.
   claim every stone in result {
-    stone.cuts[0].shape.cut_from is some(alone) and area_of(stone.size) <= area_of(alone)
+    is_outgrown(stone)
+      or (stone.cuts[0].shape.cut_from is some(alone) and area_of(stone.size) <= area_of(alone))
   }
 
-  cuts.sort_by(cut => {
-    (-cut.shape.outline.height(), -cut.shape.outline.width(), cut.place.y, cut.place.x)
-  })
+  cuts.sort_by(cut => (-cut.shape.outline.height(), -cut.saw_width, cut.place.y, cut.place.x))
 
   var stones = first_fit(cuts, kerf)
   spec started = stones
@@ -124,12 +147,17 @@ pub fn sawing_plan(take cuts: List<Cut>, sizes: [Rect], kerf: Int) -> List<SawnS
   stones
 }
 
+// The stone has just one piece, whose trim makes it wider than the size that it's cut from.
+spec fn is_outgrown(stone: SawnStone) -> Bool {
+  stone.cuts is [cut] and cut.shape.cut_from is some(named) and cut.saw_width > wide(named)
+}
+
 // A stone as it's started, in the size that its first piece is cut from.
 spec fn is_started(stone: SawnStone, cuts: [Cut], kerf: Int) -> Bool {
   stone.cuts.size > 0
     and stone.cuts[0].shape.cut_from == stone.size
     and cuts.has(stone.cuts[0])
-    and holds_row(stone.size, stone.cuts, kerf)
+    and (holds_row(stone.size, stone.cuts, kerf) or is_outgrown(stone))
 }
 
 // The pieces come tallest first, so any stone that's been started is tall enough for the next.
@@ -149,7 +177,7 @@ fn first_fit(cuts: [Cut], kerf: Int) -> List<SawnStone> {
       rooms.all()[index] == wide(stone.size) - row_width(stone.cuts, kerf) - kerf
     }
 
-    width = cut.shape.outline.width()
+    width = cut.saw_width
     if rooms.first_with(width) is some(index) {
       stones[index].cuts.push(cut)
       rooms.set(index, rooms.get(index) - width - kerf)
@@ -171,9 +199,9 @@ fn first_to_hold(sizes: [Rect], cuts: [Cut], kerf: Int) -> Rect {
       and every earlier in 0..index { not holds_row(sizes[earlier], cuts, kerf) }
   }
 
-  width = cuts.sum(cut => cut.shape.outline.width()) + kerf * (cuts.size - 1)
+  width = cuts.sum(cut => cut.saw_width) + kerf * (cuts.size - 1)
   height = cuts.map(cut => cut.shape.outline.height()).max() else panic("a stone has a piece")
   first = sizes.find_where(size => size.width() >= width and size.height() >= height)
   prove first is not none
-  sizes[first else panic("the size that the stone was started as holds its pieces")]
+  sizes[first else panic("one of the sizes holds the stone's pieces")]
 }

@@ -8,6 +8,9 @@ import ./samples { Job }
 // pieces.
 pub type Kerf = Int where 0 <= it <= 4
 
+// These run from no trim to one that's too much for most stones.
+pub type Trim = Int where 0 <= it <= 8
+
 pub data Sawn { width: Int, height: Int, patches: List<Patch> }
 
 pub fn outline_of(patch: Patch) -> Rect {
@@ -16,21 +19,32 @@ pub fn outline_of(patch: Patch) -> Rect {
   Rect { left: xs[0], bottom: ys[0], right: xs[xs.size - 1] + 1, top: ys[ys.size - 1] + 1 }
 }
 
-fn holds(width: Int, height: Int, patches: [Patch], kerf: Int) -> Bool {
-  outlines = patches.map(patch => outline_of(patch))
-  outlines.all(outline => outline.height() <= height)
-    and outlines.sum(outline => outline.width()) + kerf * (outlines.size - 1) <= width
+pub fn sawn_width(job: Job, patch: Patch, trim: Int) -> Int {
+  outline = outline_of(patch)
+  if outline.width() == patch.stone.width() { return outline.width() }
+
+  // What no stone has room for is given up, a square at a time.
+  tall_enough = job.drawing.stones.filter(stone => stone.height() >= outline.height())
+  var width = outline.width() + trim
+  while tall_enough.all(stone => stone.width() < width) { width -= 1 }
+  width
 }
 
-pub fn saw(job: Job, kerf: Int) -> List<Sawn> {
+fn holds(job: Job, width: Int, height: Int, patches: [Patch], kerf: Int, trim: Int) -> Bool {
+  patches.all(patch => outline_of(patch).height() <= height)
+    and patches.sum(patch => sawn_width(job, patch, trim)) + kerf * (patches.size - 1) <= width
+}
+
+pub fn saw(job: Job, kerf: Int, trim: Int) -> List<Sawn> {
   in_turn = Grid(job).patches().filter(patch => patch.is_cut()).sorted_by(patch => {
     outline = outline_of(patch)
-    (-outline.height(), -outline.width(), outline.bottom, outline.left)
+    (-outline.height(), -sawn_width(job, patch, trim), outline.bottom, outline.left)
   })
 
   var started = List<Sawn>()
   for patch in in_turn {
-    earliest = started.find_where(on => holds(on.width, on.height, on.patches + [patch], kerf))
+    earliest =
+      started.find_where(on => holds(job, on.width, on.height, on.patches + [patch], kerf, trim))
     if earliest is some(index) {
       started[index].patches.push(patch)
     } else {
@@ -40,18 +54,19 @@ pub fn saw(job: Job, kerf: Int) -> List<Sawn> {
   }
 
   started.map(sawn => {
-    fitting =
-      job.drawing.stones.filter(stone => holds(stone.width(), stone.height(), sawn.patches, kerf))
+    fitting = job.drawing.stones.filter(
+      stone => holds(job, stone.width(), stone.height(), sawn.patches, kerf, trim)
+    )
     least = fitting.filter(stone => fitting.all(other => stone.area() <= other.area()))
-    narrowest = least.min_by(stone => stone.width()) else panic("it fitted when it was started")
+    narrowest = least.min_by(stone => stone.width()) else panic("some stone holds the pieces")
     Sawn { ..sawn, width: narrowest.width(), height: narrowest.height() }
   })
 }
 
 // The order's rows, each with a width, a height, and the stones whole, to cut, spare and in all.
-pub fn order_rows(job: Job, kerf: Int, percent: Int) -> List<List<Int>> {
+pub fn order_rows(job: Job, kerf: Int, trim: Int, percent: Int) -> List<List<Int>> {
   whole = Grid(job).patches().filter(patch => not patch.is_cut())
-  sawn = saw(job, kerf)
+  sawn = saw(job, kerf, trim)
   sizes = Set.of(job.drawing.stones.map(stone => (stone.height(), stone.width())))
   var rows = List<List<Int>>()
   for (height, width) in reverse sizes.keys().sorted() {
@@ -68,11 +83,12 @@ pub fn order_rows(job: Job, kerf: Int, percent: Int) -> List<List<Int>> {
 }
 
 // The squares that are laid, wasted, spare and ordered.
-pub fn order_areas(job: Job, kerf: Int, percent: Int) -> List<Int> {
-  rows = order_rows(job, kerf, percent)
+pub fn order_areas(job: Job, kerf: Int, trim: Int, percent: Int) -> List<Int> {
+  rows = order_rows(job, kerf, trim, percent)
   [
     Grid(job).squares.count(square => square is :stone(_)),
-    saw(job, kerf).sum(sawn => sawn.width * sawn.height - sawn.patches.sum(on => on.squares.size)),
+    saw(job, kerf, trim)
+      .sum(sawn => sawn.width * sawn.height - sawn.patches.sum(on => on.squares.size)),
     rows.sum(row => row[0] * row[1] * row[4]),
     rows.sum(row => row[0] * row[1] * row[5]),
   ]
