@@ -1,4 +1,4 @@
-// stonelist PATTERN WALL [--offset X Y] [--order KERF [--spare PERCENT]]
+// stonelist PATTERN WALL [--offset X Y] [--order KERF [--trim LENGTH] [--spare PERCENT]]
 //
 // Exits with 1 if the wall has bad joints, 2 if the input is refused, and 3 if output was lost.
 import cli
@@ -20,6 +20,7 @@ data Options {
   wall: cli.File,         // the wall, with its doors and windows
   offset: (Text, Text)?,  // start at this point of the pattern, and not at the best one
   order: Text?,           // add the order and a sawing plan, for a saw that takes this width
+  trim: Text?,            // saw short pieces this much wider, for trimming on site
   spare: Text?,           // order this many percent more for breakage, from 0 to 100
 }
 
@@ -28,6 +29,7 @@ Options is cli.Cli {
   wall as "WALL",
   offset as "--offset X Y",
   order as "--order KERF",
+  trim as "--trim LENGTH",
   spare as "--spare PERCENT"
 }
 
@@ -50,16 +52,24 @@ fn read_offset(words: (Text, Text)) -> Point {
 
 // Returns none if no order was asked for.
 fn read_terms(options: Options) -> Terms? {
+  if options.trim is not none and options.order is none {
+    fail BadInput { message: "--trim needs --order" }
+  }
+
   if options.spare is not none and options.order is none {
     fail BadInput { message: "--spare needs --order" }
   }
 
-  Terms { kerf: read_kerf(try options.order), spare: read_spare(options.spare else "0") }
+  Terms {
+    kerf: read_width("--order", try options.order),
+    trim: options.trim.map(word => read_width("--trim", word)),
+    spare: read_spare(options.spare else "0"),
+  }
 }
 
-fn read_kerf(word: Str) -> Int {
-  if length.read(word) is some(kerf) and kerf >= 0 { return kerf }
-  fail BadInput { message: "--order has to be {length.description}, and can't be negative" }
+fn read_width(option: Str, word: Str) -> Int {
+  if length.read(word) is some(width) and width >= 0 { return width }
+  fail BadInput { message: "{option} has to be {length.description}, and can't be negative" }
 }
 
 fn read_spare(word: Str) -> Percent {

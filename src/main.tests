@@ -162,9 +162,29 @@ test "--spare needs --order, and each needs a value" with scenarios {
   })
 }
 
+test "--trim needs --order, and a length that isn't negative" with scenarios {
+  with_tool(() => {
+    for options in ["--trim 10", "--trim 0", "--spare 5 --trim 10"] {
+      expect run_command("bond shed {options}") == refusal("--trim needs --order")
+    }
+
+    for value in [" wide", " -1", " -0.001", " 0.0625", " 1000000.001", " 5mm", "="] {
+      expect run_command("bond shed --order 5 --trim{value}") == refusal(
+        "--trim has to be a number within 1,000,000 of 0, with at most 3 decimal places, "
+          + "and can't be negative"
+      )
+    }
+
+    run = run_command("bond shed --order 5 --trim")
+    expect run.exit_code == 2 and run.stdout == "" and run.stderr.contains("--trim")
+  })
+}
+
 test "an option that's given twice takes its last value" with scenarios {
   with_tool(() => {
     expect run_command("bond shed --order 1 --order 2") == run_command("bond shed --order 2")
+    expect run_command("bond shed --order 1 --trim 9 --trim 2")
+      == run_command("bond shed --order 1 --trim 2")
   })
 }
 
@@ -175,6 +195,30 @@ test "the order changes nothing before it, whatever decimals the kerf has" with 
     (plain, ordered) = (run_command(files), run_command("{files} --order {kerf}"))
     expect ordered.exit_code == plain.exit_code
     expect ordered.stdout.starts_with("{plain.stdout}\nOrder (mm, kerf {kerf}, spare 0%)\n")
+  })
+}
+
+test "the trim changes nothing above the order, whatever decimals it has" with scenarios {
+  with_tool(() => {
+    write_file("stacked", bond.replace("shift right 150", ""))
+    (files, trim) = (each("bond shed", "stacked shed"), each("0", "3.5", "0.001", "1000000"))
+    (plain, ordered) = (run_command(files), run_command("{files} --order 5 --trim {trim}"))
+    expect ordered.exit_code == plain.exit_code
+    expect ordered.stdout.starts_with("{plain.stdout}\nOrder (mm, kerf 5, trim {trim}, spare 0%)\n")
+  })
+}
+
+test "a trim that no stone has room for is cut short, and one that a wider stone has isn't"
+    with scenarios {
+  with_tool(() => {
+    write_file("w", "units mm\nwall 285 140\nsliver 50\nlongest-joint 200")
+    narrow = "units mm\npanel 800 150\nmortar 10\npiece 0 0 290 140\n"
+    write_file("low", narrow + "piece 300 0 490 65\npiece 300 75 490 65")
+    write_file("wide", narrow + "piece 300 0 490 140")
+    expect run_command("low w --offset 0 0 --order 5 --trim 10").stdout
+      .ends_with("    1  290 x 140  285 x 140  290 x 140  0, 0\n")
+    expect run_command("wide w --offset 0 0 --order 5 --trim 10").stdout
+      .ends_with("    1  490 x 140  285 x 140  295 x 140  0, 0\n")
   })
 }
 

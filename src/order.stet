@@ -6,9 +6,10 @@ import ./sawing { Cut, SawnStone, is_sawable, sawing_plan, saws_all }
 pub type Percent = Int where 0 <= it <= 100
 
 pub data Terms {
-  kerf: Int,  // The width that the saw takes.
+  kerf: Int,   // The width that the saw takes.
+  trim: Int?,  // How much wider short pieces are sawn, if that was asked for.
   spare: Percent,
-} where kerf >= 0
+} where kerf >= 0 and (trim else 0) >= 0
 
 pub data Order { terms: Terms, lines: List<Line>, areas: OrderAreas, plan: List<SawnStone> }
 

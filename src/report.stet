@@ -61,7 +61,7 @@ pub fn Report.new(
   var ordered: Order? = none
   if terms is some(given) {
     sizes = pattern.sizes()
-    cuts = cuts_of(layout.pieces, wall.limits.sliver, sizes, trim: 0)
+    cuts = cuts_of(layout.pieces, wall.limits.sliver, sizes, given.trim else 0)
     ordered = Order(cuts, items, areas.stone, sizes, given)
   }
 
@@ -94,7 +94,7 @@ pub fn Report.text(self) -> Text {
   if @order is some(ordered) {
     sections.push(@order_table(ordered))
     sections.push(@order_area_table(ordered.areas))
-    sections.push(@sawing_table(ordered.plan))
+    sections.push(@sawing_table(ordered.plan, has_trim: ordered.terms.trim is not none))
   }
 
   sections.join("\n")
@@ -185,7 +185,8 @@ fn Report.order_table(self, ordered: Order) -> Text {
     ])
   }
 
-  "Order ({@units}, kerf {length.text(ordered.terms.kerf)}, spare {ordered.terms.spare}%)\n"
+  trim = ordered.terms.trim.map(extra => ", trim {length.text(extra)}") else ""
+  "Order ({@units}, kerf {length.text(ordered.terms.kerf)}{trim}, spare {ordered.terms.spare}%)\n"
     + unicode.format_table(rows, [:right, :right, :right, :right, :right, :right])
 }
 
@@ -200,19 +201,25 @@ fn Report.order_area_table(self, totals: OrderAreas) -> Text {
   "Stone ordered (square {@units})\n" + unicode.format_table(rows, [:left, :right])
 }
 
-fn Report.sawing_table(self, plan: [SawnStone]) -> Text {
+fn Report.sawing_table(self, plan: [SawnStone], has_trim: Bool) -> Text {
   if plan.is_empty() { return "Sawing plan: none\n" }
 
   var rows: List<List<Text>> = [["Stone", "Size", "Piece", "On the wall", "Notes"]]
+  if has_trim { rows[0].insert(3, "Saw to") }
   for index, stone in plan {
     for cut in stone.cuts {
-      rows.push([
+      var row: List<Text> = [
         "{index + 1}",
         size_text(stone.size),
         size_text(cut.shape.outline),
         point_text(cut.place),
         notes_on(cut.shape),
-      ])
+      ]
+      if has_trim {
+        row.insert(3, size_text(Rect(0, 0, cut.saw_width, cut.shape.outline.height())))
+      }
+
+      rows.push(row)
     }
   }
 

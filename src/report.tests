@@ -5,7 +5,7 @@ import ./grid { Grid }
 import ./main
 import ./order { Percent }
 import ./samples { Job }
-import ./yard { Kerf }
+import ./yard { Kerf, Trim }
 
 fn numbers(rect: Rect) -> Text { "{rect.left} {rect.bottom} {rect.width()} {rect.height()}" }
 
@@ -111,42 +111,52 @@ test "the printed report is the model's wall" (seed: u32) with scenarios {
   })
 }
 
-test "the printed order is the model's" (seed: u32, kerf: Kerf, percent: Percent) with scenarios {
-  job = samples.job(seed)
+test "the printed order is the model's" (seed: u32, kerf: Kerf, extra: Trim, percent: Percent)
+    with scenarios {
+  (job, has_trim) = (samples.job(seed), each(false, true))
+  (trim, trim_option) = if has_trim { (extra, " --trim {extra}") } else { (0, "") }
   model = Grid(job)
   scenarios.run(main.main, autostart: false, () => {
     write_file("p", pattern_text(job))
     write_file("w", wall_text(job.wall))
     command = "p w --offset {job.offset.x} {job.offset.y}"
-    (plain, run) = (run_command(command), run_command("{command} --order {kerf} --spare {percent}"))
+    plain = run_command(command)
+    run = run_command("{command} --order {kerf} --spare {percent}{trim_option}")
     expect run.exit_code == plain.exit_code and run.stdout.starts_with("{plain.stdout}\n")
     sections = run.stdout.split_text("\n\n").map(section => section.lines())
     [_, _, _, _, _, lines, totals, plan] = sections else panic("the order adds three sections")
 
-    expect rows_of(lines) == yard.order_rows(job, kerf, 0, percent)
-    expect totals[1..].flat_map(row => numbers_in(row)) == yard.order_areas(job, kerf, 0, percent)
+    expect rows_of(lines) == yard.order_rows(job, kerf, trim, percent)
+    expect totals[1..].flat_map(row => numbers_in(row))
+      == yard.order_areas(job, kerf, trim, percent)
 
     var expected = List<Planned>()
-    for index, sawn in yard.saw(job, kerf, 0) {
+    for index, sawn in yard.saw(job, kerf, trim) {
       for patch in sawn.patches {
         is_sliver = model.is_sliver(patch, job.wall.limits.sliver)
-        expected.push(([index + 1, sawn.width, sawn.height], patch.squares.sorted(), is_sliver))
+        var stone: List<Int> = [index + 1, sawn.width, sawn.height]
+        if has_trim {
+          stone.extend([yard.sawn_width(job, patch, trim), yard.outline_of(patch).height()])
+        }
+
+        expected.push((stone, patch.squares.sorted(), is_sliver))
       }
     }
 
-    expect plan[min(2, plan.size)..].map(row => planned_piece(row)) == expected
+    expect plan[min(2, plan.size)..].map(row => planned_piece(row, has_trim)) == expected
   })
 }
 
-// A stone's number and size, the squares of the wall that a piece of it fills, and whether that's a
-// sliver.
+// A stone's number and size with any size to saw, the squares of the wall that a piece of it fills,
+// and whether that's a sliver.
 type Planned = (List<Int>, List<(Int, Int)>, Bool)
 
-fn planned_piece(row: Str) -> Planned {
+fn planned_piece(row: Str, has_trim: Bool) -> Planned {
   first = numbers_in(row)
-  (left, bottom) = (first[5], first[6])
+  place = if has_trim { 7 } else { 5 }
+  (left, bottom) = (first[place], first[place + 1])
   squares = uncut_squares(first[3], first[4], row).map(((x, y)) => (left + x, bottom + y))
-  (first[..3], squares, row.contains("SLIVER"))
+  (first[..3] + first[5..place], squares, row.contains("SLIVER"))
 }
 
 // The numbers below a section's title and heading.
