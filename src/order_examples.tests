@@ -2,13 +2,13 @@
 import server/scenarios { CommandResult, run_command }
 import ./main
 
-fn expect_report(pattern: Str, wall: Str, options: Str, exit_code: u8, stdout: Str) {
+pub fn expect_report(pattern: Str, wall: Str, options: Str, exit_code: u8, stdout: Str) {
   scenarios.run(main.main, autostart: false, files: [("p", pattern), ("w", wall)], () => {
     expect run_command("p w {options}") == CommandResult { exit_code, stdout }
   })
 }
 
-const bond = """
+pub const bond = """
   units mm
   panel 300 150
   shift right 150
@@ -16,7 +16,7 @@ const bond = """
   piece 0 0 290 140
   """
 
-const two_courses = """
+pub const two_courses = """
   units mm
   wall 890 290
   sliver 50

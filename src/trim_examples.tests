@@ -1,0 +1,275 @@
+// Worked examples of the trim, which the owner gave.
+import server/scenarios
+import ./order_examples { bond, expect_report, two_courses }
+
+test "two pieces that shared a stone take one each with their trim" with scenarios {
+  expected = """
+    Pattern  300 x 150 mm, 1 stone drawn as 1 piece
+    Wall     890 x 290 mm, 0 openings
+    Offset   0, 0 (as given)
+    Stones   7: 5 whole and 2 cut, with 0 slivers
+
+    Cutting list (mm)
+    Count  Width  Height  Cut from   Notes
+        5    290     140  whole
+        2    140     140  290 x 140
+
+    Area (square mm)
+    Stone     242200
+    Mortar     15900
+    Openings       0
+    Wall      258100
+
+    Vertical joints longer than 450 mm: none
+
+    Places where four corners meet: none
+
+    Order (mm, kerf 10, trim 15, spare 0%)
+    Width  Height  Whole  To cut  Spare  Total
+      290     140      5       2      0      7
+
+    Stone ordered (square mm)
+    Laid     242200
+    Waste     42000
+    Spare         0
+    Ordered  284200
+
+    Sawing plan (mm)
+    Stone  Size       Piece      Saw to     On the wall  Notes
+        1  290 x 140  140 x 140  155 x 140  0, 150
+        2  290 x 140  140 x 140  155 x 140  750, 150
+
+    """
+  expect_report(bond, two_courses, "--offset 0 0 --order 10 --trim 15", 0, expected)
+}
+
+test "a trim of 0 is still shown" with scenarios {
+  expected = """
+    Pattern  300 x 150 mm, 1 stone drawn as 1 piece
+    Wall     890 x 290 mm, 0 openings
+    Offset   0, 0 (as given)
+    Stones   7: 5 whole and 2 cut, with 0 slivers
+
+    Cutting list (mm)
+    Count  Width  Height  Cut from   Notes
+        5    290     140  whole
+        2    140     140  290 x 140
+
+    Area (square mm)
+    Stone     242200
+    Mortar     15900
+    Openings       0
+    Wall      258100
+
+    Vertical joints longer than 450 mm: none
+
+    Places where four corners meet: none
+
+    Order (mm, kerf 10, trim 0, spare 10%)
+    Width  Height  Whole  To cut  Spare  Total
+      290     140      5       1      1      7
+
+    Stone ordered (square mm)
+    Laid     242200
+    Waste      1400
+    Spare     40600
+    Ordered  284200
+
+    Sawing plan (mm)
+    Stone  Size       Piece      Saw to     On the wall  Notes
+        1  290 x 140  140 x 140  140 x 140  0, 150
+        1  290 x 140  140 x 140  140 x 140  750, 150
+
+    """
+  expect_report(bond, two_courses, "--offset 0 0 --order 10 --trim 0 --spare 10", 0, expected)
+}
+
+test "a trim with decimals doesn't move the best offset" with scenarios {
+  wall = """
+    units mm
+    wall 850 290
+    sliver 50
+    longest-joint 450
+    """
+  expected = """
+    Pattern  300 x 150 mm, 1 stone drawn as 1 piece
+    Wall     850 x 290 mm, 0 openings
+    Offset   0, 0 (leaves the fewest slivers)
+    Stones   7: 4 whole and 3 cut, with 0 slivers
+
+    Cutting list (mm)
+    Count  Width  Height  Cut from   Notes
+        4    290     140  whole
+        1    250     140  290 x 140
+        1    140     140  290 x 140
+        1    100     140  290 x 140
+
+    Area (square mm)
+    Stone     231000
+    Mortar     15500
+    Openings       0
+    Wall      246500
+
+    Vertical joints longer than 450 mm: none
+
+    Places where four corners meet: none
+
+    Order (mm, kerf 5, trim 2.5, spare 0%)
+    Width  Height  Whole  To cut  Spare  Total
+      290     140      4       2      0      6
+
+    Stone ordered (square mm)
+    Laid     231000
+    Waste     12600
+    Spare         0
+    Ordered  243600
+
+    Sawing plan (mm)
+    Stone  Size       Piece      Saw to       On the wall  Notes
+        1  290 x 140  250 x 140  252.5 x 140  600, 0
+        2  290 x 140  140 x 140  142.5 x 140  0, 150
+        2  290 x 140  100 x 140  102.5 x 140  750, 150
+
+    """
+  expect_report(bond, wall, "--order 5 --trim 2.5", 0, expected)
+}
+
+test "only pieces that are narrower than their stones get the trim" with scenarios {
+  pattern = """
+    units mm
+    panel 800 300
+    shift right 130
+    mortar 10
+    piece 0 0 490 190
+    piece 500 0 290 190
+    piece 0 200 90 90
+    piece 100 200 290 90
+    piece 400 200 390 90
+    """
+  wall = """
+    units mm
+    wall 1050 470
+    sliver 50
+    longest-joint 450
+    window 400 120 300 260
+    """
+  expected = """
+    Pattern  800 x 300 mm, 5 stones drawn as 5 pieces
+    Wall     1050 x 470 mm, 1 opening
+    Offset   0, 0 (as given)
+    Stones   12: 3 whole and 9 cut, with 0 slivers
+
+    Cutting list (mm)
+    Count  Width  Height  Cut from   Notes
+        1    290      90  whole
+        2     90      90  whole
+        1    490     190  490 x 190  notch 90 x 70 at 400, 120
+        1    290     190  290 x 190  notch 200 x 70 at 0, 120
+        1    250     190  490 x 190
+        1    490     170  490 x 190  notch 220 x 80 at 270, 0
+        1    290     170  290 x 190  notch 70 x 80 at 0, 0
+        1    120     170  490 x 190
+        1    120     170  290 x 190
+        1    150      90  290 x 90
+        1     90      90  390 x 90
+
+    Area (square mm)
+    Stone     389500
+    Mortar     26000
+    Openings   78000
+    Wall      493500
+
+    Vertical joints longer than 450 mm: none
+
+    Places where four corners meet: 1
+    On the wall  In the panel
+    790, 190     790, 190
+
+    Order (mm, kerf 5, trim 20, spare 10%)
+    Width  Height  Whole  To cut  Spare  Total
+      490     190      0       4      1      5
+      290     190      0       2      1      3
+      290      90      1       0      1      2
+       90      90      2       0      1      3
+
+    Stone ordered (square mm)
+    Laid     389500
+    Waste    135400
+    Spare    182400
+    Ordered  707300
+
+    Sawing plan (mm)
+    Stone  Size       Piece      Saw to     On the wall  Notes
+        1  490 x 190  490 x 190  490 x 190  0, 0         notch 90 x 70 at 400, 120
+        2  290 x 190  290 x 190  290 x 190  500, 0       notch 200 x 70 at 0, 120
+        3  490 x 190  250 x 190  270 x 190  800, 0
+        3  490 x 190  120 x 170  140 x 170  0, 300
+        4  490 x 190  490 x 170  490 x 170  130, 300     notch 220 x 80 at 270, 0
+        5  290 x 190  290 x 170  290 x 170  630, 300     notch 70 x 80 at 0, 0
+        6  490 x 190  120 x 170  140 x 170  930, 300
+        6  490 x 190  150 x 90   170 x 90   900, 200
+        6  490 x 190  90 x 90    110 x 90   700, 200
+
+    """
+  expect_report(pattern, wall, "--offset 0 0 --order 5 --trim 20 --spare 10", 1, expected)
+}
+
+test "the trim is in the drawing's units, and leaves notches as they are" with scenarios {
+  pattern = """
+    units in
+    panel 12.5 6.5
+    shift right 6.25
+    mortar 0.5
+    piece 0 0 12 6
+    """
+  wall = """
+    units in
+    wall 24.5 12.5
+    sliver 2
+    longest-joint 18
+    window 1.5 0 4 8
+    """
+  expected = """
+    Pattern  12.5 x 6.5 in, 1 stone drawn as 1 piece
+    Wall     24.5 x 12.5 in, 1 opening
+    Offset   0, 0 (as given)
+    Stones   6: 2 whole and 4 cut, with 2 slivers
+
+    Cutting list (in)
+    Count  Width  Height  Cut from  Notes
+        2     12       6  whole
+        1    6.5       6  12 x 6
+        1   5.75       6  12 x 6
+        1   5.75       6  12 x 6    SLIVER; notch 4 x 1.5 at 1.5, 0
+        1    1.5       6  12 x 6    SLIVER
+
+    Area (square in)
+    Stone        255
+    Mortar     19.25
+    Openings      32
+    Wall      306.25
+
+    Vertical joints longer than 18 in: none
+
+    Places where four corners meet: none
+
+    Order (in, kerf 0.125, trim 0.375, spare 0%)
+    Width  Height  Whole  To cut  Spare  Total
+       12       6      2       3      0      5
+
+    Stone ordered (square in)
+    Laid     255
+    Waste    105
+    Spare      0
+    Ordered  360
+
+    Sawing plan (in)
+    Stone  Size    Piece     Saw to     On the wall  Notes
+        1  12 x 6  6.5 x 6   6.875 x 6  5.5, 0
+        1  12 x 6  1.5 x 6   1.875 x 6  0, 0         SLIVER
+        2  12 x 6  5.75 x 6  6.125 x 6  0, 6.5       SLIVER; notch 4 x 1.5 at 1.5, 0
+        3  12 x 6  5.75 x 6  6.125 x 6  18.75, 6.5
+
+    """
+  expect_report(pattern, wall, "--offset 0 0 --order 0.125 --trim 0.375", 0, expected)
+}
