@@ -9,7 +9,7 @@ import ./layout { Layout, is_within_its_stone }
 import ./length { area_text, point_text, size_text }
 import ./order { Order, OrderAreas, Terms, orders_all }
 import ./pattern { Pattern, has_size_of }
-import ./sawing { Cut, SawnStone, are_cuts_of, cuts_of, saws_all }
+import ./sawing { Cut, SawnStone, are_cuts_of, cuts_of, has_its_trim, saws_all }
 import ./wall { Wall }
 
 pub table OffsetSource | note: Str {
@@ -47,6 +47,11 @@ pub fn Report.new(
     any cuts: List<Cut> {
       are_cuts_of(cuts, result.layout.pieces, wall.limits.sliver)
         and saws_all(made.plan, cuts, pattern.sizes(), made.terms.kerf)
+        and (every cut in cuts {
+          has_its_trim(cut.shape, cut.saw_width, pattern.sizes(), made.terms.trim else 0)
+        })
+        // No piece comes off the saw too narrow for its place.
+        and every cut in cuts { cut.saw_width >= cut.shape.outline.width() }
     }
   }
 

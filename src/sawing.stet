@@ -30,11 +30,39 @@ pub spec fn are_cuts_of(cuts: [Cut], pieces: [Piece], sliver: Int) -> Bool {
     and every index, cut in cuts { makes(cut, cut_pieces(pieces)[index], sliver) }
 }
 
+// One of the sizes is this wide or wider, and is tall enough for the piece.
+spec fn has_stone_for(shape: Shape, width: Int, sizes: [Rect]) -> Bool {
+  any size in sizes { width <= wide(size) and tall(shape.outline) <= tall(size) }
+}
+
+// A piece that's narrower than its stone is sawn wider by the trim, and any other isn't. It only
+// gets less if no size could give it more.
+pub spec fn has_its_trim(shape: Shape, saw_width: Int, sizes: [Rect], trim: Int) -> Bool {
+  extra = saw_width - wide(shape.outline)
+  if shape.cut_from is some(stone) and wide(shape.outline) < wide(stone) {
+    extra == trim or (extra < trim and not has_stone_for(shape, saw_width + 1, sizes))
+  } else {
+    extra == 0
+  }
+}
+
 pub fn cuts_of(pieces: [Piece], sliver: Int, sizes: [Rect], trim: Int) -> List<Cut> {
+  require trim >= 0
   claim are_cuts_of(result, pieces, sliver)
+  claim every cut in result {
+    if comes_from(cut.shape, sizes) {
+      is_sawable(cut, sizes) and has_its_trim(cut.shape, cut.saw_width, sizes, trim)
+    }
+  }
 
   var cuts = List<Cut>()
   for piece in pieces {
+    invariant every cut in cuts {
+      if comes_from(cut.shape, sizes) {
+        is_sawable(cut, sizes) and has_its_trim(cut.shape, cut.saw_width, sizes, trim)
+      }
+    }
+
     if piece.is_whole() { continue }
     shape = shape_of(piece, sliver)
     saw_width = width_to_saw(shape, sizes, trim)
@@ -46,6 +74,12 @@ pub fn cuts_of(pieces: [Piece], sliver: Int, sizes: [Rect], trim: Int) -> List<C
 
 // A piece that's narrower than its stone gets the trim, or as much of it as any size has room for.
 fn width_to_saw(shape: Shape, sizes: [Rect], trim: Int) -> Int {
+  require trim >= 0
+  claim if comes_from(shape, sizes) { has_its_trim(shape, result, sizes, trim) }
+  claim if comes_from(shape, sizes) {
+    wide(shape.outline) <= result and has_stone_for(shape, result, sizes)
+  }
+
   stone = shape.cut_from else panic("a cut piece is cut from a stone")
   wanted = shape.outline.width() + if shape.outline.width() < stone.width() { trim } else { 0 }
   var widest = stone.width()
@@ -69,21 +103,22 @@ spec fn holds_row(size: Rect, cuts: [Cut], kerf: Int) -> Bool {
     and row_width(cuts, kerf) <= wide(size)
 }
 
-spec fn fits_its_stone(cut: Cut) -> Bool {
-  cut.shape.cut_from is some(size)
-    and wide(cut.shape.outline) <= wide(size)
-    and tall(cut.shape.outline) <= tall(size)
+spec fn fits_its_stone(shape: Shape) -> Bool {
+  shape.cut_from is some(size)
+    and wide(shape.outline) <= wide(size)
+    and tall(shape.outline) <= tall(size)
 }
 
-// The stone that the cutting list names is large enough for the finished piece, and is one of the
-// sizes. It or another is large enough for the piece as it's sawn.
+// The stone that the cutting list names is large enough for the piece, and is one of the sizes.
+spec fn comes_from(shape: Shape, sizes: [Rect]) -> Bool {
+  fits_its_stone(shape) and shape.cut_from is some(size) and sizes.has(size)
+}
+
+// The piece is sawn wide enough for its place, but not too wide for every size.
 pub spec fn is_sawable(cut: Cut, sizes: [Rect]) -> Bool {
-  fits_its_stone(cut)
-    and (cut.shape.cut_from is some(named) and sizes.has(named))
+  comes_from(cut.shape, sizes)
     and wide(cut.shape.outline) <= cut.saw_width
-    and any size in sizes {
-      cut.saw_width <= wide(size) and tall(cut.shape.outline) <= tall(size)
-    }
+    and has_stone_for(cut.shape, cut.saw_width, sizes)
 }
 
 spec fn times_planned(plan: [SawnStone], cut: Cut) -> Int {
@@ -162,7 +197,7 @@ spec fn is_started(stone: SawnStone, cuts: [Cut], kerf: Int) -> Bool {
 
 // The pieces come tallest first, so any stone that's been started is tall enough for the next.
 fn first_fit(cuts: [Cut], kerf: Int) -> List<SawnStone> {
-  proved require is_tallest_first(cuts) and every cut in cuts { fits_its_stone(cut) }
+  proved require is_tallest_first(cuts) and every cut in cuts { fits_its_stone(cut.shape) }
   claim every cut: Cut { times_planned(result, cut) == cuts.count_of(cut) }
   claim every stone in result { is_started(stone, cuts, kerf) }
 
