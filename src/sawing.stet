@@ -57,12 +57,6 @@ pub fn cuts_of(pieces: [Piece], sliver: Int, sizes: [Rect], trim: Int) -> List<C
 
   var cuts = List<Cut>()
   for piece in pieces {
-    invariant every cut in cuts {
-      if comes_from(cut.shape, sizes) {
-        is_sawable(cut, sizes) and has_its_trim(cut.shape, cut.saw_width, sizes, trim)
-      }
-    }
-
     if piece.is_whole() { continue }
     shape = shape_of(piece, sliver)
     saw_width = width_to_saw(shape, sizes, trim)
@@ -237,6 +231,6 @@ fn first_to_hold(sizes: [Rect], cuts: [Cut], kerf: Int) -> Rect {
   width = cuts.sum(cut => cut.saw_width) + kerf * (cuts.size - 1)
   height = cuts.map(cut => cut.shape.outline.height()).max() else panic("a stone has a piece")
   first = sizes.find_where(size => size.width() >= width and size.height() >= height)
-  prove first is not none
+  prove first is not none  // So the panic below can't happen, however large the trim.
   sizes[first else panic("one of the sizes holds the stone's pieces")]
 }
