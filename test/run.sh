@@ -36,6 +36,14 @@ expect_exit 0 "$PROGRAM" "$examples/ashlar.pattern" large.wall
 expect_text out 'Openings  1200000000'
 expect_text out 'Wall      9000000000'
 
+# Ordering it with a trim changes nothing above the order, even if the trim outgrows every stone.
+mv out report
+for trim in 12.5 1000000; do
+  expect_exit 0 "$PROGRAM" "$examples/ashlar.pattern" large.wall --order 5 --trim $trim
+  expect_text out "Order (mm, kerf 5, trim $trim, spare 0%)"
+  head -n "$(wc -l < report)" out | cmp - report
+done
+
 # A band of 1,000,000 cut pieces, none of which leaves room for another. Trying each on every stone
 # that's been started would take minutes, where this takes a few seconds.
 printf 'units cm\npanel 1 0.4\nmortar 0.1\npiece 0 0 0.9 0.3\n' > band.pattern
