@@ -47,6 +47,7 @@ input is refused, and 3 if the output couldn't be written.
   that the saw takes: a length in the drawing's units, 0 or more, written like any in the files.
 - `--spare PERCENT` orders more of each size for breakage, rounded up. It's a whole number from 0 to
   100, and 0 if left out. It needs `--order`.
+- `--trim LENGTH` saws short pieces a little long, as [below](#trimming-on-site). It needs `--order`.
 
 That run ends like this, with most of the plan left out here. All of it is in examples/porch.order.
 
@@ -72,6 +73,26 @@ That run ends like this, with most of the plan left out here. All of it is in ex
 Pieces with the same number are sawn from one stone, side by side, and none is turned. A piece's place
 on the wall is its outline's bottom left corner. The plan follows three fixed steps, which
 [NOTES.md](NOTES.md) gives, so it isn't always the least stone that would do.
+
+### Trimming on site
+
+    out/stonelist examples/ashlar.pattern examples/porch.wall --order 5 --trim 10
+
+A piece that's narrower than the stone that it's cut from is sawn LENGTH wider, once, for the mason to
+trim. LENGTH is written like KERF. The plan makes room for the extra, which counts as Waste, and gives
+the size to saw. The other columns still describe the finished piece.
+
+    Order (mm, kerf 5, trim 10, spare 0%)
+
+    Sawing plan (mm)
+    Stone  Size       Piece      Saw to     On the wall  Notes
+        1  390 x 215  390 x 215  390 x 215  2840, 805    notch 295 x 80 at 0, 135
+        4  390 x 215  330 x 215  340 x 215  0, 355
+        4  390 x 215  30 x 215   40 x 215   0, 1480      SLIVER
+
+A piece that's nearly as wide as its stone may need a wider size, to get all its trim. If the pattern
+has none that's wide and tall enough, **the piece gets less than LENGTH**: it's sawn to the width of
+the widest size that's tall enough.
 
 ## The two files
 
@@ -122,8 +143,12 @@ of stone, and there are no arches or sixteenths.
   is never passed as having none.
 - **The sawing plan.** Every cut piece is in it exactly once, with its size, notches and place on the
   wall, and nothing else is. Each stone is one of the pattern's sizes and holds its pieces, kerfs
-  included. Of the sizes that would, it has the least area, and of equals it's the narrowest. So it
-  never has more area than the stone that its first piece would have taken by itself.
+  and trim included. Of the sizes that would, it has the least area, and of equals it's the narrowest.
+  So it never has more area than the stone that its first piece is cut from, unless that's its only
+  piece, and the trim makes it too wide for that stone.
+- **The trim.** A piece that's narrower than its stone is sawn wider by just the trim, and gets less
+  only if no size could give it more. Any other piece gets none. No piece is sawn too narrow for its
+  place.
 - **The order.** Each size of whole or planned stone has one line, which counts just the cutting
   list's whole stones and the plan's stones of that size. Its spares are the percentage of those,
   rounded up. Laid is the report's Stone area.
@@ -147,7 +172,8 @@ stones longer than the panel and drawings with mistakes:
   separate pieces.
 - Which pieces share a stone, and the sequence of the plan's lines and the order's.
 - The order's totals and areas, and that it has no line for a size that isn't needed.
-- The printed report, order and exit code, from the files on.
+- The printed report, order and exit code, from the files on, and that `--trim` changes nothing above
+  the order.
 
 The files' syntax, the options, the messages, a wall of 160,000 stones and an order for 1,000,000 cut
 pieces are tested by examples.
@@ -156,7 +182,8 @@ The whole wall is held in memory, so one that could take more than 10,000,000 st
 the example's pattern, 900,000 stones and 2,000 windows take about 5 seconds and 270 MB.
 
 With 200,000 cut pieces, `--order` adds less than a second, or up to two if the pattern has 40,000
-sizes. With ten million it adds 8 seconds, and the run takes 6 GB in place of 2.
+sizes. With ten million it adds 8 seconds, and the run takes 6 GB in place of 2. `--trim` adds
+3 seconds and 1.5 GB to that. A trim that outgrows every stone adds 11 seconds to the 40,000 sizes.
 
 The search for the offset grows with the panel's stones times the openings: 3,000 stones and 300
 windows take half a minute and 3 GB. It's also slow where many openings cut one stone: an arch
