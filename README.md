@@ -139,22 +139,22 @@ of stone, and there are no arches or sixteenths.
   and the size of the stone that it's cut from. No line is there twice, and none is for a piece that
   wasn't laid.
 - **Long joints.** Each vertical joint is measured at its full length, across repeats. One that's too
-  long is reported, unless a longer one runs along its side, and no other is. So a wall that has one
-  is never passed as having none.
+  long is listed, unless a longer one runs along its side. No other is listed, and the list is never
+  empty if the wall has a long joint.
 - **The sawing plan.** Every cut piece is in it exactly once, with its size, notches and place on the
   wall, and nothing else is. Each stone is one of the pattern's sizes and holds its pieces, kerfs
   and trim included. Of the sizes that would, it has the least area, and of equals it's the narrowest.
-  So it never has more area than the stone that its first piece is cut from, unless that's its only
-  piece, and the trim makes it too wide for that stone.
-- **The trim.** A piece that's narrower than its stone is sawn wider by just the trim, and gets less
-  only if no size could give it more. Any other piece gets none. No piece is sawn too narrow for its
-  place.
+  A stone that several pieces share has no more area than the one that its first piece is cut from.
+- **The trim.** A piece that's narrower than its stone is sawn wider by the trim. If no size is large
+  enough for that, it's sawn as wide as any size allows. Other pieces get no trim, and none is sawn
+  narrower than it's drawn.
 - **The order.** Each size of whole or planned stone has one line, which counts just the cutting
   list's whole stones and the plan's stones of that size. Its spares are the percentage of those,
   rounded up. Laid is the report's Stone area.
 
-The proofs are about these steps, each by itself, and about runs that finish. They start after the
-files are read, and stop before the report is written out and printed. They don't rule out a crash.
+Each of these steps is proved by itself. Reading the files and options, much of the handing on from
+one step to the next, the printed text and the exit code are only tested. The proofs don't rule out a
+crash, or a run that never ends.
 
 **Checked on every run**, before anything is printed: the stone in the cutting list, the mortar as
 measured in the drawing's gaps, and the openings add up to the wall's area, so a lost stone would
@@ -166,8 +166,8 @@ stones longer than the panel and drawings with mistakes:
 - That a good drawing is accepted, and that a bad one gets the right reason.
 - The best offset, which is compared with trying every one, for drawings with 0 to 3 decimals.
 - The places where four corners meet, and that no long joint is listed twice.
-- That a wall within the limit on stones takes no more than that.
-- Which pieces are slivers. That's proved only for a piece that the program holds as one rectangle.
+- That a wall never takes more stones than the estimate which the limit below goes by.
+- Which pieces are slivers. That's proved only for the simplest cuts, and never for a notched piece.
 - That pieces which are alike share a line, and that a stone which an opening parts is counted as
   separate pieces.
 - Which pieces share a stone, and the sequence of the plan's lines and the order's.
