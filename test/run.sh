@@ -25,6 +25,12 @@ expect_text out '10 stones drawn as 16 pieces'
 expect_text out 'Offset   960, 245 (leaves the fewest slivers)'
 expect_text out '152: 61 whole and 91 cut, with 3 slivers'
 
+# A slip in `mortar` mustn't hide a missing stone.
+sed -e 's/^mortar 10$/mortar 100/' -e '/^piece  200   75 /d' "$examples/ashlar.pattern" > slip.pattern
+expect_exit 2 "$PROGRAM" slip.pattern "$examples/porch.wall"
+expect_text err "too thin: 10 is less than a fifth of 'mortar'"
+[ ! -s out ]
+
 # A wall of 300 m by 30 m, with 1,000 windows and some 160,000 stones.
 awk 'BEGIN {
   print "units mm\nwall 300000 30000\nsliver 60\nlongest-joint 450"
