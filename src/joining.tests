@@ -6,12 +6,12 @@ import ./pattern { Flaw, Pattern }
 import ./repeat { Repeat }
 import ./samples { square_in_panel }
 
-data Sketch { repeat: Repeat, mortar: Int, pieces: List<Rect> }
+pub data Sketch { repeat: Repeat, mortar: Int, pieces: List<Rect> }
 
 // Any point of any hole will do as its place, so that's left out here and checked by itself.
 type Verdict = stones(List<Rect>) | flawed(Flaw) | has_hole
 
-fn squares_of(rect: Rect) -> List<(Int, Int)> {
+pub fn squares_of(rect: Rect) -> List<(Int, Int)> {
   var squares = List<(Int, Int)>()
   for x in rect.left..rect.right {
     for y in rect.bottom..rect.top { squares.push((x, y)) }
@@ -22,7 +22,7 @@ fn squares_of(rect: Rect) -> List<(Int, Int)> {
 
 fn beside(x: Int, y: Int) -> List<(Int, Int)> { [(x - 1, y), (x + 1, y), (x, y - 1), (x, y + 1)] }
 
-fn Sketch.piece_at(self, x: Int, y: Int) -> Int? {
+pub fn Sketch.piece_at(self, x: Int, y: Int) -> Int? {
   (across, up) = square_in_panel(@repeat, x, y)
   @pieces.find_where(piece => piece.left <= across < piece.right and piece.bottom <= up < piece.top)
 }

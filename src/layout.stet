@@ -5,6 +5,7 @@ import ./gaps { are_unbroken, upright_strips }
 import ./geometry { Point, Rect, covers, holds, is_moved, layers, plus, spot }
 import ./pattern { Pattern, has_size_of, is_beside, is_drawn, is_whole_stone }
 import ./piece { Piece, are_separate, is_clear_of, share_an_edge }
+import ./thin_joints { has_thin_joint }
 import ./wall { Wall, is_masonry }
 
 // Every stone is held in memory. This is far more than any real wall has, but a slip in the units
@@ -35,6 +36,7 @@ pub spec fn is_within_its_stone(piece: Piece) -> Bool {
 
 pub fn Layout.new(pattern: Pattern, wall: Wall, offset: Point) -> Layout {
   proved require pattern.most_stones_on(wall.face) <= stone_limit
+  proved require not has_thin_joint(pattern)
   claim result.offset == offset
 
   // Stone is laid exactly once wherever the drawing shows it on the masonry, and nowhere else.

@@ -1,7 +1,12 @@
 // Runs the command on drawings whose joints may be too thin.
+import random
 import server/scenarios { CommandResult, run_command }
+import ./geometry { Rect }
+import ./joining { Sketch, squares_of }
+import ./length
 import ./main
 import ./order_examples { bond, expect_report, two_courses }
+import ./samples
 
 fn run_on(pattern: Str, wall: Str, options: Str = "") -> CommandResult {
   var run = CommandResult {}
@@ -95,4 +100,110 @@ test "any other fault is reported before a thin joint" with scenarios {
 
   expect run_on(thin, two_courses.replace("890 290", "890000 290000")).stderr
     .contains("the limit is 10,000,000")
+}
+
+// A good drawing, enlarged so that there's room for thin joints, after up to three slips. Each
+// square is a thousandth of a unit.
+fn slipped(seed: u32) -> Sketch {
+  var rng = random.new(seed)
+  good = samples.job(seed).scaled(5).drawing
+  var sketch = Sketch { repeat: good.repeat, mortar: good.mortar, pieces: good.pieces }
+  for _ in 0..rng.between(1, 3) {
+    index = rng.below(sketch.pieces.size)
+    Rect { left, bottom, right, top } = sketch.pieces[index]
+    more = rng.between(-1, 4)
+    match rng.below(7) {
+      0 => sketch.pieces[index] = Rect { left: left - more, bottom, right, top }
+      1 => sketch.pieces[index] = Rect { left, bottom: bottom - more, right, top }
+      2 => sketch.pieces[index] = Rect { left, bottom, right: right + more, top }
+      3 => sketch.pieces[index] = Rect { left, bottom, right, top: top + more }
+      else => sketch.mortar = rng.between(good.mortar, 29)
+    }
+  }
+
+  sketch
+}
+
+fn lengths(values: [Int]) -> Text { values.map(value => length.text(value)).join(" ") }
+
+// The first piece is on line 5.
+fn file_of(sketch: Sketch) -> Text {
+  shift = match sketch.repeat.shift {
+    :right(amount) => "right {length.text(amount)}"
+    :up(amount) => "up {length.text(amount)}"
+  }
+
+  panel = lengths([sketch.repeat.width, sketch.repeat.height])
+  "units m\npanel {panel}\nshift {shift}\nmortar {length.text(sketch.mortar)}\n"
+    + sketch.pieces
+      .map(piece => "piece {lengths([piece.left, piece.bottom, piece.width(), piece.height()])}\n")
+      .join("")
+}
+
+// Where a line goes from one piece through mortar to another.
+data Crossing { width: Int, pieces: List<Int>, is_level: Bool, leaves_panel: Bool }
+
+// Walks right and up from each square of stone, for as far as the widest joint.
+fn crossings(sketch: Sketch) -> List<Crossing> {
+  var found = Set<Crossing>()
+  for from, piece in sketch.pieces {
+    for (x, y) in squares_of(piece) {
+      for (across, up) in [(1, 0), (0, 1)] {
+        for width in 0..=sketch.mortar {
+          (to_x, to_y) = (x + across * (width + 1), y + up * (width + 1))
+          to = sketch.piece_at(to_x, to_y) else continue
+          pieces = Set.of([from, to]).keys().sorted()
+          leaves_panel = to_x >= sketch.repeat.width or to_y >= sketch.repeat.height
+          if width > 0 {
+            found.add(Crossing { width, pieces, is_level: up == 0, leaves_panel })
+          }
+
+          break
+        }
+      }
+    }
+  }
+
+  found.keys()
+}
+
+fn is_thin(crossing: Crossing, sketch: Sketch) -> Bool {
+  F64(crossing.width) < F64(sketch.mortar) / 5.0
+}
+
+fn joins(sketch: Sketch) -> Bool {
+  _ = Pattern.join(sketch.repeat, sketch.mortar, sketch.pieces) catch _ { return false }
+  true
+}
+
+test "a drawing is too thin just if a walk over it finds a thin joint, and the thinnest is named" (
+  seed: u32,
+) with scenarios {
+  sketch = slipped(seed)
+  run = run_on(file_of(sketch), "units m\nwall 0.001 0.001\nsliver 1\nlongest-joint 1")
+  thin = crossings(sketch).filter(crossing => is_thin(crossing, sketch))
+  if not joins(sketch) {
+    expect run.exit_code == 2 and not run.stderr.contains("too thin")
+  } else if thin.map(crossing => crossing.width).min() is some(least) {
+    expect run.exit_code == 2 and run.stdout == ""
+    (before, after) = run.stderr.cut_text(" is too thin: ")
+    expect after?.starts_with("{length.text(least)} is less") == true
+    named = before.words().filter_map(word => word.to_int()).map(line => line - 5)
+    expect thin.any(crossing => crossing.width == least and crossing.pieces == named)
+  } else {
+    expect run.exit_code == 0 and run.stdout.contains("Cutting list")
+  }
+}
+
+test "the slips lead to every kind of thin joint, and to some of exactly a fifth" {
+  var kinds = Set<(Bool, Bool)>(), has_own_repeat = false, has_a_fifth = false
+  for sketch in List.filled_by(200, seed => slipped(u32(seed))).filter(each => joins(each)) {
+    thinnest = crossings(sketch).min_by(crossing => crossing.width) else continue
+    if 5 * thinnest.width == sketch.mortar { has_a_fifth = true }
+    if not is_thin(thinnest, sketch) { continue }
+    kinds.add((thinnest.is_level, thinnest.leaves_panel))
+    if thinnest.pieces.size == 1 { has_own_repeat = true }
+  }
+
+  expect kinds.size == 4 and has_own_repeat and has_a_fifth
 }
