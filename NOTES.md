@@ -23,15 +23,19 @@
    ordered.
 8. Laid is the report's Stone area, and Laid, Waste and Spare add up exactly to the area of the
    order's totals.
+9. No drawing with a joint thinner than a fifth of `mortar` gets a cutting list.
 
 ## Other rules
 - An option that's given twice takes its last value.
 - A line, and so a comment, ends at LF, CR LF, a lone CR or any other of Unicode's line breaks.
 - The mortar is drawn: the rectangles are the stones' faces, and the gaps between them are mortar. A
   drawing without gaps (centre lines, or dry stone) is refused.
-- `mortar` is taken on trust. If it's too large, such as 100 for 10, a missing stone is counted as
-  mortar, and sound joints are reported as four corners. One that's several stones wide also makes
-  that check slow.
+- Joints are measured level and plumb, so the gap between two stones that only face each other corner
+  to corner isn't one. A refusal for `too thin` names the thinnest joint. Any other reason to refuse
+  the run comes first, even one in the wall's file or the options.
+- `mortar` may be up to five times the thinnest joint, and that far it's taken on trust. If it's too
+  large, such as 50 for 10, a missing stone that's no wider or no taller than that is counted as
+  mortar, and sound joints may be reported as four corners.
 - Each wall's file has to state its limits for slivers and long joints. There are no defaults.
 - There are no arches or gables. Openings are rectangles, so a curve or a slope is drawn in steps.
 - There are no sixteenths. A length with four decimal places is refused, and that includes the kerf

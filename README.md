@@ -109,6 +109,11 @@ mortar. Pieces that touch across the panel's edge, with no gap between them, are
     piece 0 0 190 140      # x, y, width and height
     piece 200 0 100 140    # these two are one stone, 290 long
 
+**No joint may be thinner than a fifth of `mortar`.** Wherever a level or plumb line goes from stone
+through mortar to stone, it has to cross at least that much. This holds inside the panel, across its
+edges and between a stone and its own repeat, whatever the wall. So 99.999 for that 100, or
+`mortar 100` for 10, is refused as `too thin`, with the joint's width and the lines of its pieces.
+
 A **wall** has its size, its openings and the masons' limits.
 
     units mm
@@ -119,8 +124,8 @@ A **wall** has its size, its openings and the masons' limits.
     window 1800 900 800 1200
 
 [NOTES.md](NOTES.md) says exactly what counts as a sliver, a long joint and four corners, and states
-the limits: `mortar` is taken on trust, slivers are measured level and plumb, along each unbroken run
-of stone, and there are no arches or sixteenths.
+the limits: a `mortar` of up to five times the thinnest joint is taken on trust, slivers are measured
+level and plumb, along each unbroken run of stone, and there are no arches or sixteenths.
 
 ## What's proved, checked and tested
 
@@ -131,6 +136,8 @@ of stone, and there are no arches or sixteenths.
 - **Refusing.** No drawing is accepted if its pieces leave the panel, overlap or share an edge in
   it, if they join into anything but rectangles, or if a gap is wider and taller than `mortar`. A
   wall's openings are inside it, and don't overlap.
+- **Thin joints.** No drawing is laid if it has a joint that's thinner than a fifth of `mortar`, and
+  no other is refused as too thin.
 - **Laying.** Each point of the wall is exactly one of stone, mortar and opening. Outside the
   openings, it's stone where the drawing shows stone, and mortar where it shows a gap. Nothing is
   laid outside the wall. Each piece is cut from one of the drawing's stones, no two pieces share an
@@ -163,7 +170,8 @@ Waste and Spare have to add up to the area of the order's totals.
 
 **Only tested**, against slow models on small generated patterns and walls, which include pinwheels,
 stones longer than the panel and drawings with mistakes:
-- That a good drawing is accepted, and that a bad one gets the right reason.
+- That a good drawing is accepted, and that a bad one gets the right reason, with the width and
+  lines of its thinnest joint if that's the reason.
 - The best offset, which is compared with trying every one, for drawings with 0 to 3 decimals.
 - The places where four corners meet, and that no long joint is listed twice.
 - That a wall never takes more stones than the estimate which the limit below goes by.

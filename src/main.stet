@@ -37,10 +37,12 @@ type BadInput { message: Text }
 
 fn read_file<T: Owned>(file: cli.File, parse: fn(Str) -> T fails Mistake) -> T {
   text = io.read_text(file.path()) catch e { fail BadInput { message: "{e.unquoted()}" } }
-  parse(text) catch mistake {
-    line = mistake.line.map(number => ":{number}") else ""
-    fail BadInput { message: "{file.text()}{line}: {mistake.message}" }
-  }
+  parse(text) catch mistake { fail in_file(file, mistake) }
+}
+
+fn in_file(file: cli.File, mistake: Mistake) -> BadInput {
+  line = mistake.line.map(number => ":{number}") else ""
+  BadInput { message: "{file.text()}{line}: {mistake.message}" }
 }
 
 fn read_offset(words: (Text, Text)) -> Point {
@@ -90,8 +92,13 @@ fn plan(options: Options) -> Report {
     }
   }
 
-  (start, source) = match options.offset {
-    some(words) => (read_offset(words), OffsetSource.given)
+  given = options.offset.map(words => read_offset(words))
+
+  // A thin joint only suggests a slip, so any fault that's certain is reported first.
+  drawing.check_joints() catch mistake { fail in_file(options.pattern, mistake) }
+
+  (start, source) = match given {
+    some(point) => (point, OffsetSource.given)
     none => (best_offset(drawing.pattern, wall), OffsetSource.best)
   }
 

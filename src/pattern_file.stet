@@ -3,8 +3,14 @@ import ./length
 import ./pattern { Flaw, Pattern }
 import ./repeat { Repeat, Shift }
 import ./statements { Mistake, Statement, Statements }
+import ./thin_joints { has_thin_joint, thinnest_joint }
 
-pub data PatternFile { units: Text, pattern: Pattern }
+pub type PatternFile {
+  pub readonly units: Text,
+  pub readonly pattern: Pattern,
+  mortar: Statement,
+  pieces: List<Statement>,
+}
 
 pub fn read(text: Str) -> PatternFile {
   file = Statements.read(text, ["units", "panel", "shift", "mortar", "piece"])
@@ -26,7 +32,24 @@ pub fn read(text: Str) -> PatternFile {
     fail explain(flaw, mortar, pieces)
   }
 
-  PatternFile { units, pattern }
+  PatternFile { units, pattern, mortar, pieces }
+}
+
+pub fn PatternFile.check_joints(self) {
+  claim succeeds == not has_thin_joint(@pattern)
+
+  joint = thinnest_joint(@pattern) else return
+  (first, last) = (@pieces[joint.first_piece], @pieces[joint.last_piece])
+  (sides, suspects) = if first.line == last.line {
+    ("the piece on line {first.line} and its own repeat", "piece")
+  } else {
+    ("the pieces on lines {first.line} and {last.line}", "pieces")
+  }
+
+  fail first.mistake(
+    "the joint between {sides} is too thin: {length.text(joint.width)} is less than a fifth of "
+      + "'mortar'; check the {suspects}, and 'mortar' on line {@mortar.line}"
+  )
 }
 
 fn read_shift(line: Statement) -> Shift {
