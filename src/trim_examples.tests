@@ -273,3 +273,54 @@ test "the trim is in the drawing's units, and leaves notches as they are" with s
     """
   expect_report(pattern, wall, "--offset 0 0 --order 0.125 --trim 0.375", 0, expected)
 }
+
+test "a piece that no size can give all its trim is marked, and one on a wider size isn't"
+    with scenarios {
+  pattern = """
+    units mm
+    panel 800 150
+    shift right 150
+    mortar 10
+    piece 0 0 290 140
+    piece 300 0 490 140
+    """
+  wall = two_courses.replace("890 290", "780 140")
+  expected = """
+    Pattern  800 x 150 mm, 2 stones drawn as 2 pieces
+    Wall     780 x 140 mm, 0 openings
+    Offset   5, 0 (as given)
+    Stones   2: 0 whole and 2 cut, with 0 slivers
+
+    Cutting list (mm)
+    Count  Width  Height  Cut from   Notes
+        1    485     140  490 x 140
+        1    285     140  290 x 140
+
+    Area (square mm)
+    Stone     107800
+    Mortar      1400
+    Openings       0
+    Wall      109200
+
+    Vertical joints longer than 450 mm: none
+
+    Places where four corners meet: none
+
+    Order (mm, kerf 5, trim 10, spare 0%)
+    Width  Height  Whole  To cut  Spare  Total
+      490     140      0       2      0      2
+
+    Stone ordered (square mm)
+    Laid     107800
+    Waste     29400
+    Spare         0
+    Ordered  137200
+
+    Sawing plan (mm)
+    Stone  Size       Piece      Saw to     On the wall  Notes
+        1  490 x 140  485 x 140  490 x 140  295, 0       SHORT TRIM
+        2  490 x 140  285 x 140  295 x 140  0, 0
+
+    """
+  expect_report(pattern, wall, "--offset 5 0 --order 5 --trim 10", 0, expected)
+}

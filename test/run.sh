@@ -25,6 +25,9 @@ expect_text out '10 stones drawn as 16 pieces'
 expect_text out 'Offset   960, 245 (leaves the fewest slivers)'
 expect_text out '152: 61 whole and 91 cut, with 3 slivers'
 
+expect_exit 0 "$PROGRAM" "$examples/ashlar.pattern" "$examples/porch.wall" --order 5 --trim 20
+expect_text out '380 x 215  390 x 215  3240, 1480   SHORT TRIM'
+
 # A slip in `mortar` mustn't hide a missing stone.
 sed -e 's/^mortar 10$/mortar 100/' -e '/^piece  200   75 /d' "$examples/ashlar.pattern" > slip.pattern
 expect_exit 2 "$PROGRAM" slip.pattern "$examples/porch.wall"
