@@ -133,13 +133,14 @@ test "the printed order is the model's" (seed: u32, kerf: Kerf, extra: Trim, per
     var expected = List<Planned>()
     for index, sawn in yard.saw(job, kerf, trim) {
       for patch in sawn.patches {
-        is_sliver = model.is_sliver(patch, job.wall.limits.sliver)
+        var notes = yard.notes_on(job, patch, trim)
+        if model.is_sliver(patch, job.wall.limits.sliver) { notes.insert(0, "SLIVER") }
         var stone: List<Int> = [index + 1, sawn.width, sawn.height]
         if has_trim {
           stone.extend([yard.sawn_width(job, patch, trim), yard.outline_of(patch).height()])
         }
 
-        expected.push((stone, patch.squares.sorted(), is_sliver))
+        expected.push((stone, patch.squares.sorted(), notes))
       }
     }
 
@@ -148,15 +149,24 @@ test "the printed order is the model's" (seed: u32, kerf: Kerf, extra: Trim, per
 }
 
 // A stone's number and size with any size to saw, the squares of the wall that a piece of it fills,
-// and whether that's a sliver.
-type Planned = (List<Int>, List<(Int, Int)>, Bool)
+// and its notes.
+type Planned = (List<Int>, List<(Int, Int)>, List<Text>)
 
 fn planned_piece(row: Str, has_trim: Bool) -> Planned {
   first = numbers_in(row)
   place = if has_trim { 7 } else { 5 }
   (left, bottom) = (first[place], first[place + 1])
   squares = uncut_squares(first[3], first[4], row).map(((x, y)) => (left + x, bottom + y))
-  (first[..3] + first[5..place], squares, row.contains("SLIVER"))
+  (first[..3] + first[5..place], squares, notes_in(row))
+}
+
+// The notes start at the first letter that isn't a size's x. One word stands for all the notches.
+fn notes_in(row: Str) -> List<Text> {
+  start = row.bytes.find_where(byte => byte.is_letter() and byte != 'x') else return []
+  var notes: List<Text> = row[start..].split_text("; ")
+    .map(note => if note.starts_with("notch") { "notch" } else { copy note })
+  notes.dedup()
+  notes
 }
 
 // The numbers below a section's title and heading.

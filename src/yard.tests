@@ -30,6 +30,17 @@ pub fn sawn_width(job: Job, patch: Patch, trim: Int) -> Int {
   width
 }
 
+// What the plan has to say of a piece after `SLIVER`, with one word standing for all its notches.
+pub fn notes_on(job: Job, patch: Patch, trim: Int) -> List<Text> {
+  outline = outline_of(patch)
+  due = if outline.width() < patch.stone.width() { trim } else { 0 }
+  extra = sawn_width(job, patch, trim) - outline.width()
+  var notes = List<Text>()
+  if extra < due { notes.push("SHORT TRIM") }
+  if patch.squares.size < outline.area() { notes.push("notch") }
+  notes
+}
+
 fn holds(job: Job, width: Int, height: Int, patches: [Patch], kerf: Int, trim: Int) -> Bool {
   patches.all(patch => outline_of(patch).height() <= height)
     and patches.sum(patch => sawn_width(job, patch, trim)) + kerf * (patches.size - 1) <= width
