@@ -1,13 +1,7 @@
 # Notes
 
 ## Open questions about the spec
-1. **What should a piece get if no stone is wide enough for all of its trim?** With `--trim 10`, a piece
-   of 285 would be sawn to 295, which can't be done if the widest stone is 290. Rule 7 comes first, so
-   it's sawn to 290, and has only 5 to trim. Only its `Saw to` shows that. Should the plan flag it, or
-   the run be refused?
-2. **Is the whole trim worth a larger stone?** If that pattern also has a stone of 490, the piece gets
-   its 295, and step 3 orders a 490 for it. No other piece shares that stone, since it was full in
-   step 2. Stopping at the 290 would save stone, but give less than the trim that was asked for.
+None.
 
 ## Rules that must always hold
 1. A stone that crosses the edge of the repeat is counted as one stone.
@@ -24,6 +18,7 @@
 8. Laid is the report's Stone area, and Laid, Waste and Spare add up exactly to the area of the
    order's totals.
 9. No drawing with a joint thinner than a fifth of `mortar` gets a cutting list.
+10. Every piece that's short of its trim is marked `SHORT TRIM` in the sawing plan, and no other is.
 
 ## Other rules
 - An option that's given twice takes its last value.
@@ -79,7 +74,8 @@
   wider by the trim, once, even if both its ends are cut. Any other is sawn to its outline's width. No
   height changes.
 - If none of the pattern's sizes would hold a piece with all its trim, it's sawn to the width of the
-  widest size that's tall enough for it.
+  widest size that's tall enough for it. A piece gets a wider size wherever that gives it more trim,
+  however much more stone that takes.
 - A stone holds its pieces if none is taller than it, and the widths that they're sawn to, with one
   kerf between each two neighbours, come to no more than its width.
 - The sawing plan is made in three steps:

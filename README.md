@@ -92,7 +92,7 @@ the size to saw. The other columns still describe the finished piece.
 
 A piece that's nearly as wide as its stone may need a wider size, to get all its trim. If the pattern
 has none that's wide and tall enough, **the piece gets less than LENGTH**: it's sawn to the width of
-the widest size that's tall enough.
+the widest size that's tall enough, and its Notes in the plan say `SHORT TRIM`.
 
 ## The two files
 
@@ -154,7 +154,7 @@ level and plumb, along each unbroken run of stone, and there are no arches or si
   A stone that several pieces share has no more area than the one that its first piece is cut from.
 - **The trim.** A piece that's narrower than its stone is sawn wider by the trim. If no size is large
   enough for that, it's sawn as wide as any size allows. Other pieces get no trim, and none is sawn
-  narrower than it's drawn.
+  narrower than it's drawn. Each piece that gets less than its trim is marked as short, and no other.
 - **The order.** Each size of whole or planned stone has one line, which counts just the cutting
   list's whole stones and the plan's stones of that size. Its spares are the percentage of those,
   rounded up. Laid is the report's Stone area.

@@ -216,7 +216,7 @@ test "a trim that no stone has room for is cut short, and one that a wider stone
     write_file("low", narrow + "piece 300 0 490 65\npiece 300 75 490 65")
     write_file("wide", narrow + "piece 300 0 490 140")
     expect run_command("low w --offset 0 0 --order 5 --trim 10").stdout
-      .ends_with("    1  290 x 140  285 x 140  290 x 140  0, 0\n")
+      .ends_with("    1  290 x 140  285 x 140  290 x 140  0, 0         SHORT TRIM\n")
     expect run_command("wide w --offset 0 0 --order 5 --trim 10").stdout
       .ends_with("    1  490 x 140  285 x 140  295 x 140  0, 0\n")
   })

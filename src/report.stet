@@ -9,7 +9,7 @@ import ./layout { Layout, is_within_its_stone }
 import ./length { area_text, point_text, size_text }
 import ./order { Order, OrderAreas, Terms, orders_all }
 import ./pattern { Pattern, has_size_of }
-import ./sawing { Cut, SawnStone, are_cuts_of, cuts_of, has_its_trim, saws_all }
+import ./sawing { Cut, SawnStone, are_cuts_of, cuts_of, has_its_trim, lacks_trim, saws_all }
 import ./wall { Wall }
 
 pub table OffsetSource | note: Str {
@@ -49,6 +49,7 @@ pub fn Report.new(
         and saws_all(made.plan, cuts, pattern.sizes(), made.terms.kerf)
         and (every cut in cuts {
           has_its_trim(cut.shape, cut.saw_width, pattern.sizes(), made.terms.trim else 0)
+            and cut.is_short_of_trim == lacks_trim(cut, made.terms.trim else 0)
         })
         // No piece comes off the saw too narrow for its place.
         and every cut in cuts { cut.saw_width >= cut.shape.outline.width() }
@@ -133,17 +134,26 @@ fn Report.cutting_table(self) -> Text {
       length.text(shape.outline.width()),
       length.text(shape.outline.height()),
       shape.cut_from.map(stone => size_text(stone)) else "whole",
-      notes_on(shape),
+      notes_on(shape).join("; "),
     ])
   }
 
   "Cutting list ({@units})\n" + unicode.format_table(rows, [:right, :right, :right])
 }
 
-fn notes_on(shape: Shape) -> Text {
+fn notes_on(shape: Shape) -> List<Text> {
   var notes = shape.notches.map(notch => "notch {size_text(notch)} at {point_text(notch.origin())}")
   if shape.is_sliver { notes.insert(0, "SLIVER") }
-  notes.join("; ")
+  notes
+}
+
+fn sawing_notes_on(cut: Cut) -> List<Text> {
+  var notes = notes_on(cut.shape)
+  if cut.is_short_of_trim {
+    notes.insert(if cut.shape.is_sliver { 1 } else { 0 }, "SHORT TRIM")
+  }
+
+  notes
 }
 
 fn Report.area_table(self) -> Text {
@@ -218,7 +228,7 @@ fn Report.sawing_table(self, plan: [SawnStone], has_trim: Bool) -> Text {
         size_text(stone.size),
         size_text(cut.shape.outline),
         point_text(cut.place),
-        notes_on(cut.shape),
+        sawing_notes_on(cut).join("; "),
       ]
       if has_trim {
         row.insert(3, size_text(Rect(0, 0, cut.saw_width, cut.shape.outline.height())))

@@ -8,6 +8,7 @@ pub data Cut {
   shape: Shape,    // The finished piece.
   place: Point,    // Where its outline's bottom left corner goes on the wall.
   saw_width: Int,  // Its outline's width, and any extra that's trimmed off on site.
+  is_short_of_trim: Bool,
 }
 
 // A stone to saw. Its pieces lie side by side in one row, and none is turned.
@@ -46,12 +47,21 @@ pub spec fn has_its_trim(shape: Shape, saw_width: Int, sizes: [Rect], trim: Int)
   }
 }
 
+// Whether the piece is due the trim, and is sawn with less than all of it.
+pub spec fn lacks_trim(cut: Cut, trim: Int) -> Bool {
+  cut.shape.cut_from is some(stone)
+    and wide(cut.shape.outline) < wide(stone)
+    and cut.saw_width - wide(cut.shape.outline) < trim
+}
+
 pub fn cuts_of(pieces: [Piece], sliver: Int, sizes: [Rect], trim: Int) -> List<Cut> {
   require trim >= 0
   claim are_cuts_of(result, pieces, sliver)
   claim every cut in result {
     if comes_from(cut.shape, sizes) {
-      is_sawable(cut, sizes) and has_its_trim(cut.shape, cut.saw_width, sizes, trim)
+      is_sawable(cut, sizes)
+        and has_its_trim(cut.shape, cut.saw_width, sizes, trim)
+        and cut.is_short_of_trim == lacks_trim(cut, trim)
     }
   }
 
@@ -60,13 +70,20 @@ pub fn cuts_of(pieces: [Piece], sliver: Int, sizes: [Rect], trim: Int) -> List<C
     if piece.is_whole() { continue }
     shape = shape_of(piece, sliver)
     saw_width = width_to_saw(shape, sizes, trim)
-    cuts.push(Cut { shape, place: piece.outline().origin(), saw_width })
+    is_short_of_trim = saw_width < wanted_width(shape, trim)
+    cuts.push(Cut { shape, place: piece.outline().origin(), saw_width, is_short_of_trim })
   }
 
   cuts
 }
 
-// A piece that's narrower than its stone gets the trim, or as much of it as any size has room for.
+// Only a piece that's narrower than its stone is due the trim.
+fn wanted_width(shape: Shape, trim: Int) -> Int {
+  stone = shape.cut_from else panic("a cut piece is cut from a stone")
+  shape.outline.width() + if shape.outline.width() < stone.width() { trim } else { 0 }
+}
+
+// A piece gets the trim that it's due, or as much of it as any size has room for.
 fn width_to_saw(shape: Shape, sizes: [Rect], trim: Int) -> Int {
   require trim >= 0
   claim if comes_from(shape, sizes) { has_its_trim(shape, result, sizes, trim) }
@@ -75,7 +92,7 @@ fn width_to_saw(shape: Shape, sizes: [Rect], trim: Int) -> Int {
   }
 
   stone = shape.cut_from else panic("a cut piece is cut from a stone")
-  wanted = shape.outline.width() + if shape.outline.width() < stone.width() { trim } else { 0 }
+  wanted = wanted_width(shape, trim)
   var widest = stone.width()
   for size in sizes {
     if widest >= wanted { break }
