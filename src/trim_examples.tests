@@ -267,7 +267,7 @@ test "the trim is in the drawing's units, and leaves notches as they are" with s
     Stone  Size    Piece     Saw to     On the wall  Notes
         1  12 x 6  6.5 x 6   6.875 x 6  5.5, 0
         1  12 x 6  1.5 x 6   1.875 x 6  0, 0         SLIVER
-        2  12 x 6  5.75 x 6  6.125 x 6  0, 6.5       SLIVER; notch 4 x 1.5 at 1.5, 0
+        2  12 x 6  5.75 x 6  6.125 x 6  0, 6.5       SLIVER; notch 4 x 1.5 at 1.5, 0; trim 0.375 at left
         3  12 x 6  5.75 x 6  6.125 x 6  18.75, 6.5
 
     """
@@ -323,4 +323,133 @@ test "a piece that no size can give all its trim is marked, and one on a wider s
 
     """
   expect_report(pattern, wall, "--offset 5 0 --order 5 --trim 10", 0, expected)
+}
+
+test "a notched piece that reaches its stone's right end has its trim at the left" with scenarios {
+  wall = two_courses.replace("890 290", "550 140") + "\ndoor 200 0 100 60"
+  expected = """
+    Pattern  300 x 150 mm, 1 stone drawn as 1 piece
+    Wall     550 x 140 mm, 1 opening
+    Offset   40, 0 (as given)
+    Stones   2: 0 whole and 2 cut, with 0 slivers
+
+    Cutting list (mm)
+    Count  Width  Height  Cut from   Notes
+        1    290     140  290 x 140  notch 40 x 60 at 0, 0
+        1    250     140  290 x 140  notch 50 x 60 at 200, 0
+
+    Area (square mm)
+    Stone     70200
+    Mortar      800
+    Openings   6000
+    Wall      77000
+
+    Vertical joints longer than 450 mm: none
+
+    Places where four corners meet: none
+
+    Order (mm, kerf 5, trim 10, spare 0%)
+    Width  Height  Whole  To cut  Spare  Total
+      290     140      0       2      0      2
+
+    Stone ordered (square mm)
+    Laid     70200
+    Waste    11000
+    Spare        0
+    Ordered  81200
+
+    Sawing plan (mm)
+    Stone  Size       Piece      Saw to     On the wall  Notes
+        1  290 x 140  290 x 140  290 x 140  260, 0       notch 40 x 60 at 0, 0
+        2  290 x 140  250 x 140  260 x 140  0, 0         notch 50 x 60 at 200, 0; trim 10 at left
+
+    """
+  expect_report(bond, wall, "--offset 40 0 --order 5 --trim 10", 0, expected)
+}
+
+test "one that's cut at both ends has it at the right" with scenarios {
+  wall = two_courses.replace("890 290", "200 140") + "\ndoor 0 0 60 60"
+  expected = """
+    Pattern  300 x 150 mm, 1 stone drawn as 1 piece
+    Wall     200 x 140 mm, 1 opening
+    Offset   40, 0 (as given)
+    Stones   1: 0 whole and 1 cut, with 0 slivers
+
+    Cutting list (mm)
+    Count  Width  Height  Cut from   Notes
+        1    200     140  290 x 140  notch 60 x 60 at 0, 0
+
+    Area (square mm)
+    Stone     24400
+    Mortar        0
+    Openings   3600
+    Wall      28000
+
+    Vertical joints longer than 450 mm: none
+
+    Places where four corners meet: none
+
+    Order (mm, kerf 5, trim 10, spare 0%)
+    Width  Height  Whole  To cut  Spare  Total
+      290     140      0       1      0      1
+
+    Stone ordered (square mm)
+    Laid     24400
+    Waste    16200
+    Spare        0
+    Ordered  40600
+
+    Sawing plan (mm)
+    Stone  Size       Piece      Saw to     On the wall  Notes
+        1  290 x 140  200 x 140  210 x 140  0, 0         notch 60 x 60 at 0, 0; trim 10 at right
+
+    """
+  expect_report(bond, wall, "--offset 40 0 --order 5 --trim 10", 0, expected)
+}
+
+test "the note gives the trim that the piece really gets" with scenarios {
+  wall = two_courses.replace("890 290", "575 290") + "\ndoor 270 0 100 60"
+  expected = """
+    Pattern  300 x 150 mm, 1 stone drawn as 1 piece
+    Wall     575 x 290 mm, 1 opening
+    Offset   5, 0 (as given)
+    Stones   5: 1 whole and 4 cut, with 0 slivers
+
+    Cutting list (mm)
+    Count  Width  Height  Cut from   Notes
+        1    290     140  whole
+        1    285     140  290 x 140  notch 15 x 60 at 270, 0
+        1    280     140  290 x 140  notch 75 x 60 at 0, 0
+        1    135     140  290 x 140
+        1    130     140  290 x 140
+
+    Area (square mm)
+    Stone     151400
+    Mortar      9350
+    Openings    6000
+    Wall      166750
+
+    Vertical joints longer than 450 mm: none
+
+    Places where four corners meet: none
+
+    Order (mm, kerf 5, trim 10, spare 0%)
+    Width  Height  Whole  To cut  Spare  Total
+      290     140      1       3      0      4
+
+    Stone ordered (square mm)
+    Laid     151400
+    Waste     11000
+    Spare         0
+    Ordered  162400
+
+    Sawing plan (mm)
+    Stone  Size       Piece      Saw to     On the wall  Notes
+        1  290 x 140  285 x 140  290 x 140  0, 0         SHORT TRIM; notch 15 x 60 at 270, 0; trim 5 at left
+        2  290 x 140  280 x 140  290 x 140  295, 0       notch 75 x 60 at 0, 0; trim 10 at right
+        3  290 x 140  135 x 140  145 x 140  0, 150
+        3  290 x 140  130 x 140  140 x 140  445, 150
+
+    """
+  expect_report(bond, wall, "--offset 5 0 --order 5 --trim 10", 0, expected)
 }
