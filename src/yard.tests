@@ -37,7 +37,14 @@ pub fn notes_on(job: Job, patch: Patch, trim: Int) -> List<Text> {
   extra = sawn_width(job, patch, trim) - outline.width()
   var notes = List<Text>()
   if extra < due { notes.push("SHORT TRIM") }
-  if patch.squares.size < outline.area() { notes.push("notch") }
+  if patch.squares.size == outline.area() { return notes }
+
+  notes.push("notch")
+  reaches_right = patch.squares.any(((x, _)) => x == patch.stone.right - 1)
+  if extra > 0 {
+    notes.push("trim {extra} at {if reaches_right { "left" } else { "right" }}")
+  }
+
   notes
 }
 
@@ -103,4 +110,16 @@ pub fn order_areas(job: Job, kerf: Int, trim: Int, percent: Int) -> List<Int> {
     rows.sum(row => row[0] * row[1] * row[4]),
     rows.sum(row => row[0] * row[1] * row[5]),
   ]
+}
+
+test "the samples have pieces with all the notes at once, with the trim at either end" {
+  var seen = Set<Text>()
+  for job in List.filled_by(200, seed => samples.job(u32(seed))) {
+    model = Grid(job)
+    for patch in model.patches().filter(each => model.is_sliver(each, job.wall.limits.sliver)) {
+      seen.add(notes_on(job, patch, 3).join("; "))
+    }
+  }
+
+  expect seen.has("SHORT TRIM; notch; trim 1 at {each("left", "right")}")
 }
