@@ -94,4 +94,4 @@ None.
 - Waste is all that's sawn off the stones to cut, which includes kerfs, notches and what's trimmed
   off on site.
 - With `--trim`, even of 0, the order's heading gives the trim, and the plan has a `Saw to` column.
-  Piece, the place on the wall and the notes describe the finished piece.
+  Piece, the place on the wall and the notches describe the finished piece.

@@ -80,7 +80,7 @@ on the wall is its outline's bottom left corner. The plan follows three fixed st
 
 A piece that's narrower than the stone that it's cut from is sawn LENGTH wider, once, for the mason to
 trim. LENGTH is written like KERF. The plan makes room for the extra, which counts as Waste, and gives
-the size to saw. The other columns still describe the finished piece.
+the size to saw. Piece, the place on the wall and the notches still describe the finished piece.
 
     Order (mm, kerf 5, trim 10, spare 0%)
 
@@ -93,6 +93,12 @@ the size to saw. The other columns still describe the finished piece.
 A piece that's nearly as wide as its stone may need a wider size, to get all its trim. If the pattern
 has none that's wide and tall enough, **the piece gets less than LENGTH**: it's sawn to the width of
 the widest size that's tall enough, and its Notes in the plan say `SHORT TRIM`.
+
+If a notched piece is sawn wider, its Notes end like `trim 10 at left`, with the extra that it really
+gets. That's `left` if its outline reaches its stone's right end, and otherwise `right`, even if both
+ends are cut. **Notches are measured on the finished piece**, so with `notch 50 x 60 at 200, 0` and
+`trim 10 at left`, the notch starts 210 from the sawn stone's left end. The notes come in this order:
+`SLIVER`, `SHORT TRIM`, the notches and the trim's end.
 
 ## The two files
 
@@ -155,6 +161,8 @@ level and plumb, along each unbroken run of stone, and there are no arches or si
 - **The trim.** A piece that's narrower than its stone is sawn wider by the trim. If no size is large
   enough for that, it's sawn as wide as any size allows. Other pieces get no trim, and none is sawn
   narrower than it's drawn. Each piece that gets less than its trim is marked as short, and no other.
+  The trim is at the left end just if the piece reaches its stone's right end. Writing those two in
+  the plan's Notes is only tested.
 - **The order.** Each size of whole or planned stone has one line, which counts just the cutting
   list's whole stones and the plan's stones of that size. Its spares are the percentage of those,
   rounded up. Laid is the report's Stone area.

@@ -38,7 +38,14 @@ test "the order and its areas are the model's" (
 fn measure_after(slip: fn(edit List<SawnStone>, edit List<Line>)) -> OrderAreas {
   size = Rect(0, 0, 9, 9)
   shape = Shape { outline: Rect(0, 0, 4, 9), notches: [], cut_from: size, is_sliver: false }
-  cut = Cut { shape, place: Point { x: 10, y: 0 }, saw_width: 4, is_short_of_trim: false }
+  cut = Cut {
+    shape,
+    place: Point { x: 10, y: 0 },
+    saw_width: 4,
+    trim_end: :right,
+    is_short_of_trim: false,
+  }
+
   var plan: List<SawnStone> = [SawnStone { size, cuts: [cut] }]
   var lines: List<Line> = [Line { size, whole: 1, to_cut: 1, spare: 1 }]
   slip(edit plan, edit lines)

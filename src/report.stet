@@ -153,6 +153,12 @@ fn sawing_notes_on(cut: Cut) -> List<Text> {
     notes.insert(if cut.shape.is_sliver { 1 } else { 0 }, "SHORT TRIM")
   }
 
+  // Notches are measured on the finished piece, so the sawyer has to know where that starts.
+  extra = cut.saw_width - cut.shape.outline.width()
+  if extra > 0 and not cut.shape.notches.is_empty() {
+    notes.push("trim {length.text(extra)} at {cut.trim_end.name}")
+  }
+
   notes
 }
 

@@ -4,10 +4,13 @@ import ./geometry { Point, Rect, is_outline, tall, wide }
 import ./piece { Piece }
 import ./rooms { Rooms }
 
+pub type End = left | right
+
 pub data Cut {
   shape: Shape,    // The finished piece.
   place: Point,    // Where its outline's bottom left corner goes on the wall.
   saw_width: Int,  // Its outline's width, and any extra that's trimmed off on site.
+  trim_end: End,   // Where any extra is.
   is_short_of_trim: Bool,
 }
 
@@ -17,7 +20,9 @@ pub data SawnStone { size: Rect, cuts: List<Cut> }
 // Whether a mason who cuts this shape, and sets it in this place, gets this piece of the wall.
 spec fn makes(cut: Cut, piece: Piece, sliver: Int) -> Bool {
   describes(cut.shape, piece, sliver) and any outline: Rect {
-    is_outline(outline, piece.parts) and cut.place == outline.origin()
+    is_outline(outline, piece.parts)
+      and cut.place == outline.origin()
+      and (cut.trim_end is :left) == (outline.right == piece.stone.right)
   }
 }
 
@@ -68,10 +73,11 @@ pub fn cuts_of(pieces: [Piece], sliver: Int, sizes: [Rect], trim: Int) -> List<C
   var cuts = List<Cut>()
   for piece in pieces {
     if piece.is_whole() { continue }
-    shape = shape_of(piece, sliver)
+    (shape, outline) = (shape_of(piece, sliver), piece.outline())
     saw_width = width_to_saw(shape, sizes, trim)
+    trim_end: End = if outline.right == piece.stone.right { :left } else { :right }
     is_short_of_trim = saw_width < wanted_width(shape, trim)
-    cuts.push(Cut { shape, place: piece.outline().origin(), saw_width, is_short_of_trim })
+    cuts.push(Cut { shape, place: outline.origin(), saw_width, trim_end, is_short_of_trim })
   }
 
   cuts

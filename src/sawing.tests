@@ -35,7 +35,7 @@ fn plan_of(
     outline = Rect(0, 0, width, height)
     shape = Shape { outline, notches: [], cut_from: rects[0], is_sliver: false }
     saw_width = width_to_saw(shape, rects, trim)
-    Cut { shape, place: Point { x: 0, y: 0 }, saw_width, is_short_of_trim: false }
+    Cut { shape, place: Point { x: 0, y: 0 }, saw_width, trim_end: :right, is_short_of_trim: false }
   })
 
   sawing_plan(cuts, rects, kerf)
