@@ -34,7 +34,7 @@ None.
 - Each wall's file has to state its limits for slivers and long joints. There are no defaults.
 - There are no arches or gables. Openings are rectangles, so a curve or a slope is drawn in steps.
 - There are no sixteenths. A length with four decimal places is refused, and that includes the kerf
-  and the trim.
+  and the trim. Zeros at its end don't count.
 - Pieces have to be inside the panel, and mustn't overlap or share an edge there. Those that join
   across its edges have to make a rectangle.
 - `mortar` has to be less than the panel's width and height. A shift may be negative, and a pattern

@@ -100,10 +100,14 @@ ends are cut. **Notches are measured on the finished piece**, so with `notch 50 
 `trim 10 at left`, the notch starts 210 from the sawn stone's left end. The notes come in this order:
 `SLIVER`, `SHORT TRIM`, the notches and the trim's end.
 
+**A notch gets no trim.** It's sawn just as it's drawn, so a piece that keeps its stone's full width
+round the corner of a door has nothing to spare there.
+
 ## The two files
 
 Lines may come in any order, and `#` starts a comment. x runs right and y runs up, from the bottom
-left. A number may have 3 decimal places and be up to 1,000,000, and nothing is ever rounded.
+left. A number may have 3 decimal places and be up to 1,000,000, and nothing is ever rounded. Zeros at
+a number's end don't count as decimal places, so 3620.0000 is read as 3620.
 
 A **pattern** is one panel of the repeat. Draw the faces of the stones, and leave gaps for the
 mortar. Pieces that touch across the panel's edge, with no gap between them, are one stone.
@@ -131,7 +135,11 @@ A **wall** has its size, its openings and the masons' limits.
 
 [NOTES.md](NOTES.md) says exactly what counts as a sliver, a long joint and four corners, and states
 the limits: a `mortar` of up to five times the thinnest joint is taken on trust, slivers are measured
-level and plumb, along each unbroken run of stone, and there are no arches or sixteenths.
+level and plumb, along each unbroken run of stone, and there are no arches or sixteenths. Also:
+- One straight joint can be on two lines of the report, where openings take different parts of its
+  width.
+- A lap that's barely more than a joint's width passes as sound. With joints of 10, courses that are
+  staggered by 11 have no long joint, and no four corners meet.
 
 ## What's proved, checked and tested
 
@@ -181,7 +189,7 @@ stones longer than the panel and drawings with mistakes:
 - That a good drawing is accepted, and that a bad one gets the right reason, with the width and
   lines of its thinnest joint if that's the reason.
 - The best offset, which is compared with trying every one, for drawings with 0 to 3 decimals.
-- The places where four corners meet, and that no long joint is listed twice.
+- The places where four corners meet, and that no line in the list of long joints is there twice.
 - That a wall never takes more stones than the estimate which the limit below goes by.
 - Which pieces are slivers. That's proved only for the simplest cuts, and never for a notched piece.
 - That pieces which are alike share a line, and that a stone which an opening parts is counted as

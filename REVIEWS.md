@@ -94,3 +94,7 @@ The numbers go on from the first review's. I saw each of these, and the rules al
     `wall 2990 60`, with `--order 5`. Its ten pieces are 60 high, and each takes a 290 x 140 stone,
     though five stones would give them in two rows. Any course that's cut low along a wall's top or
     foot is planned like this. Should the plan use a second row?
+
+## What the owner decided
+Points 1 and 2 led to the plan's notes `SHORT TRIM` and `trim 10 at left`, and points 3 and 9 to the
+limit on thin joints. The others stand as built, and README.md now gives 10, 11 and 12.

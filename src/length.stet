@@ -30,6 +30,7 @@ pub fn area_text(area: i128) -> Text {
 
 test "lengths are read exactly, or not at all" {
   expect read("290") == 290_000 and read("0.375") == 375 and read("-1000000") == -longest
+  expect read("3620.0000") == 3_620_000 and read("0.375{"0".repeat(30)}") == 375
   expect read(each("0.0625", "1000000.001", "1,5", "ten", "", "99999999999999999999")) is none
 }
 
