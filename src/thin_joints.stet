@@ -1,8 +1,8 @@
 // Joints that are far thinner than `mortar`, which come from a slip in a piece or in `mortar`.
 part proofs/thin_joints
 
-import ./geometry { Point, Rect, Spot, covers, holds, layers, minus, plus, spot }
-import ./pattern { Pattern, is_beside, is_drawn, is_whole_stone }
+import ./geometry { Point, Rect, Spot, covers, holds, layers, spot }
+import ./pattern { Pattern, is_drawn, is_whole_stone }
 import ./repeat { folded, folds_by_a_repeat, repeats_fold_alike }
 
 // Somewhere in the endless drawing, a level or plumb line leaves stone, and is in stone again after
@@ -32,19 +32,9 @@ pub data ThinJoint { width: Int, first_piece: Int, last_piece: Int }
 pub fn thinnest_joint(pattern: Pattern) -> ThinJoint? {
   claim (result is not none) == has_thin_joint(pattern)
 
-  stones = pattern.stones_on(pattern.repeat.panel().grown(pattern.mortar))
-  prove surround_panel(pattern, stones) by {
-    prove every at: Spot {
-      if 0 <= at.x < pattern.repeat.width + pattern.mortar
-          and 0 <= at.y < pattern.repeat.height + pattern.mortar
-          and is_drawn(pattern.repeat, pattern.pieces, at) {
-        any stone in stones { holds(stone, at) }
-      }
-    } by {
-      prove layers(stones, Point { x: at.x, y: at.y }) > 0
-    }
-  }
-
+  area = pattern.repeat.panel().grown(pattern.mortar)
+  stones = pattern.stones_on(area)
+  proof stones_surround_panel(pattern, area, stones)
   level = thin_gaps(stones, pattern.mortar)
   turned = stones.map(stone => stone.transposed())
   plumb = thin_gaps(turned, pattern.mortar)
@@ -88,8 +78,6 @@ fn thin_gap_after(stone: Rect, by_left: [Rect], mortar: Int) -> Gap? {
   claim (result is not none) == any next in by_left { is_thin_gap(stone, next, mortar) }
 
   for index in by_left.partition_point(other => other.left <= stone.right)..by_left.size {
-    invariant every passed in 0..index { not is_thin_gap(stone, by_left[passed], mortar) }
-
     next = by_left[index]
     (width, y) = (next.left - stone.right, max(stone.bottom, next.bottom))
     if 5 * width >= mortar { break }

@@ -47,12 +47,10 @@ proof fn gap_is_a_joint(pattern: Pattern, stone: Rect, next: Rect) {
   if is_thin_gap(stone, next, pattern.mortar) {
     at = Spot { x: stone.right - 1, y: max(stone.bottom, next.bottom) }
     width = next.left - stone.right
-    prove is_joint(pattern, at, Spot { ..at, x: at.x + 1 }, Spot { ..at, x: at.x + 1 + width })
     prove is_thin_joint(pattern, at, width)
   } else if is_thin_gap(stone.transposed(), next.transposed(), pattern.mortar) {
     at = Spot { x: max(stone.left, next.left), y: stone.top - 1 }
     width = next.bottom - stone.top
-    prove is_joint(pattern, at, Spot { ..at, y: at.y + 1 }, Spot { ..at, y: at.y + 1 + width })
     prove is_thin_joint(pattern, at, width)
   }
 }
@@ -67,6 +65,27 @@ spec fn surround_panel(pattern: Pattern, stones: [Rect]) -> Bool {
         any stone in stones { holds(stone, at) }
       }
     }
+}
+
+proof fn stones_surround_panel(pattern: Pattern, area: Rect, stones: [Rect]) {
+  require area.left <= 0, area.right == pattern.repeat.width + pattern.mortar
+  require area.bottom <= 0, area.top == pattern.repeat.height + pattern.mortar
+  require every stone in stones { is_whole_stone(pattern.repeat, pattern.pieces, stone) }
+  require every point: Point {
+    if covers(area, point) {
+      layers(stones, point) == Int(is_drawn(pattern.repeat, pattern.pieces, spot(point)))
+    }
+  }
+
+  claim surround_panel(pattern, stones)
+
+  prove every at: Spot {
+    if holds(area, at) and is_drawn(pattern.repeat, pattern.pieces, at) {
+      any stone in stones { holds(stone, at) }
+    }
+  } by {
+    prove layers(stones, Point { x: at.x, y: at.y }) > 0
+  }
 }
 
 proof fn thin_joints_are_gaps(pattern: Pattern, stones: [Rect], turned: [Rect]) {
@@ -91,7 +110,6 @@ proof fn joints_repeat(pattern: Pattern, at: Spot, width: Int) {
 
   (repeat, home) = (pattern.repeat, folded(pattern.repeat, at))
   folds_by_a_repeat(repeat, at)
-  repeats_fold_alike(repeat, at, home)
   repeats_fold_alike(repeat, Spot { ..at, x: at.x + 1 }, Spot { ..home, x: home.x + 1 })
   repeats_fold_alike(repeat, Spot { ..at, y: at.y + 1 }, Spot { ..home, y: home.y + 1 })
   repeats_fold_alike(
@@ -117,10 +135,8 @@ proof fn joint_is_a_gap(pattern: Pattern, stones: [Rect], turned: [Rect], at: Sp
   if is_joint(pattern, at, right, Spot { ..at, x: at.x + 1 + width }) {
     j = stones.find_where(stone => holds(stone, Spot { ..at, x: at.x + 1 + width })) else -1
     prove not holds(stones[i], right) and not holds(stones[j], right)
-    prove is_thin_gap(stones[i], stones[j], pattern.mortar)
   } else {
     j = stones.find_where(stone => holds(stone, Spot { ..at, y: at.y + 1 + width })) else -1
     prove not holds(stones[i], above) and not holds(stones[j], above)
-    prove is_thin_gap(turned[i], turned[j], pattern.mortar)
   }
 }
