@@ -1,5 +1,6 @@
 // These tests run the real main on a simulated machine.
-import server/scenarios { CommandResult, run_command, start_command, write_file }
+import server/scenarios { run_command, start_command }
+import ./command { printed, refusal, run_on, with_files }
 
 // Running bond, as one stone that the panel's edge cuts in two.
 const bond = """
@@ -11,6 +12,8 @@ const bond = """
   piece 200 0 100 140
   """
 
+const stacked = bond.replace("shift right 150", "")
+
 const shed = """
   units mm
   wall 900 440
@@ -18,14 +21,6 @@ const shed = """
   longest-joint 200
   door 400 0 200 200
   """
-
-fn with_tool(scene: fn()) {
-  scenarios.run(main, autostart: false, files: [("bond", bond), ("shed", shed)], scene)
-}
-
-fn refusal(message: Str) -> CommandResult {
-  CommandResult { exit_code: 2, stderr: "stonelist: {message}\n" }
-}
 
 test "prints the whole report" with scenarios {
   expected = """
@@ -55,238 +50,200 @@ test "prints the whole report" with scenarios {
     Places where four corners meet: none
 
     """
-  with_tool(() => {
-    expect run_command("bond shed --offset 0 0") == CommandResult { stdout: expected }
-  })
+  expect run_on(bond, shed, "--offset 0 0") == printed(expected)
 }
 
 test "without --offset, the wall is laid at the best one" with scenarios {
-  with_tool(() => {
-    best = run_command("bond shed").stdout
-    expect best.contains("Offset   190, 0 (leaves the fewest slivers)")
-      and best.contains("with 0 slivers")
-    expect best.replace("leaves the fewest slivers", "as given")
-      == run_command("bond shed --offset 190 0").stdout
-  })
+  best = run_on(bond, shed).stdout
+  expect best.contains("Offset   190, 0 (leaves the fewest slivers)")
+    and best.contains("with 0 slivers")
+  expect best.replace("leaves the fewest slivers", "as given")
+    == run_on(bond, shed, "--offset 190 0").stdout
 }
 
 test "bad joints are listed after the cutting list, and the exit code is 1" with scenarios {
-  with_tool(() => {
-    write_file("stacked", bond.replace("shift right 150", ""))
-    stacked = run_command("stacked shed --offset 20 0")
-    expect stacked.exit_code == 1 and stacked.stdout.contains("Cutting list")
-    expect stacked.stdout.ends_with("""
-      Vertical joints longer than 200 mm: 3
-      Length  Foot on the wall  In the panel
-      440     170, 0            190, 0
-      240     470, 200          190, 50
-      440     770, 0            190, 0
+  run = run_on(stacked, shed, "--offset 20 0")
+  expect run.exit_code == 1 and run.stdout.contains("Cutting list")
+  expect run.stdout.ends_with("""
+    Vertical joints longer than 200 mm: 3
+    Length  Foot on the wall  In the panel
+    440     170, 0            190, 0
+    240     470, 200          190, 50
+    440     770, 0            190, 0
 
-      Places where four corners meet: 5
-      On the wall  In the panel
-      170, 140     190, 140
-      170, 290     190, 140
-      470, 290     190, 140
-      770, 140     190, 140
-      770, 290     190, 140
+    Places where four corners meet: 5
+    On the wall  In the panel
+    170, 140     190, 140
+    170, 290     190, 140
+    470, 290     190, 140
+    770, 140     190, 140
+    770, 290     190, 140
 
-      """)
+    """)
 
-    // Either kind of fault is enough.
-    write_file("lenient", shed.replace("longest-joint 200", "longest-joint 440"))
-    expect run_command("stacked lenient --offset 20 0").exit_code == 1
-    write_file("strict", shed.replace("longest-joint 200", "longest-joint 159"))
-    expect run_command("bond strict --offset 0 0").exit_code == 1
-  })
+  // Either kind of fault is enough.
+  lenient = shed.replace("longest-joint 200", "longest-joint 440")
+  expect run_on(stacked, lenient, "--offset 20 0").exit_code == 1
+  strict = shed.replace("longest-joint 200", "longest-joint 159")
+  expect run_on(bond, strict, "--offset 0 0").exit_code == 1
 }
 
 test "fractions of a unit stay exact, even on the largest wall" with scenarios {
-  with_tool(() => {
-    write_file("p", "units in\npanel 500000 1000000\nmortar 0.001\npiece 0 0 499999.999 999999.999")
-    write_file("w", "units in\nwall 1000000 1000000\nsliver 1\nlongest-joint 1000000")
-    expect run_command("p w --offset 0 0").stdout.contains("""
-      Stone     999999997000.000002
-      Mortar            2999.999998
-      Openings                    0
-      Wall            1000000000000
-      """)
-  })
+  pattern = "units in\npanel 500000 1000000\nmortar 0.001\npiece 0 0 499999.999 999999.999"
+  wall = "units in\nwall 1000000 1000000\nsliver 1\nlongest-joint 1000000"
+  expect run_on(pattern, wall, "--offset 0 0").stdout.contains("""
+    Stone     999999997000.000002
+    Mortar            2999.999998
+    Openings                    0
+    Wall            1000000000000
+    """)
 }
 
 test "a door isn't lost when the comment above it ends in a carriage return" with scenarios {
-  with_tool(() => {
-    write_file("pasted", shed.replace("door", "# The way in\rdoor"))
-    expect run_command("bond pasted") == run_command("bond shed")
-  })
+  pasted = shed.replace("door", "# The way in\rdoor")
+  expect run_on(bond, pasted) == run_on(bond, shed)
 }
 
 test "a bad command line or file is refused" with scenarios {
-  with_tool(() => {
-    expect run_command("bond x") == refusal("x: no such file or folder")
-    expect run_command("shed bond")
-      == refusal("shed:2: 'wall' isn't one of: units, panel, shift, mortar, piece")
-    expect run_command("bond shed --offset 1 up") == refusal(
+  with_files(bond, shed, () => {
+    expect run_command("p x") == refusal("x: no such file or folder")
+    expect run_command("w p")
+      == refusal("w:2: 'wall' isn't one of: units, panel, shift, mortar, piece")
+    expect run_command("p w --offset 1 up") == refusal(
       "each part of --offset has to be a number within 1,000,000 of 0, with at most 3 decimal places"
     )
-    expect run_command("bond").exit_code == 2
+    expect run_command("p").exit_code == 2
     expect run_command("--help").stdout.contains("usage")
   })
 }
 
 test "a bad kerf or percentage is refused by its option's name" with scenarios {
-  with_tool(() => {
-    kerf = each("-1", "-0.001", "0.0625", "1000000.001", "5mm", "")
-    expect run_command("bond shed --order={kerf}") == refusal(
-      "--order has to be a number within 1,000,000 of 0, with at most 3 decimal places, "
-        + "and can't be negative"
-    )
-    for spare in ["-1", "101", "2.5", "5%", "99999999999999999999"] {
-      expect run_command("bond shed --order 5 --spare {spare}")
-        == refusal("--spare has to be a whole number from 0 to 100")
-    }
-  })
+  kerf = each("-1", "-0.001", "0.0625", "1000000.001", "5mm", "")
+  expect run_on(bond, shed, "--order={kerf}") == refusal(
+    "--order has to be a number within 1,000,000 of 0, with at most 3 decimal places, "
+      + "and can't be negative"
+  )
+  for spare in ["-1", "101", "2.5", "5%", "99999999999999999999"] {
+    expect run_on(bond, shed, "--order 5 --spare {spare}")
+      == refusal("--spare has to be a whole number from 0 to 100")
+  }
 }
 
 test "--spare needs --order, and each needs a value" with scenarios {
-  with_tool(() => {
-    expect run_command("bond shed --spare 5") == refusal("--spare needs --order")
-    expect run_command("bond shed --spare 0") == refusal("--spare needs --order")
-    for (options, named) in [
-      ("--order", "--order"),
-      ("--order --spare 5", "--order"),
-      ("--order 1 --spare", "--spare"),
-    ] {
-      run = run_command("bond shed {options}")
-      expect run.exit_code == 2 and run.stdout == "" and run.stderr.contains(named)
-    }
-  })
+  expect run_on(bond, shed, "--spare 5") == refusal("--spare needs --order")
+  expect run_on(bond, shed, "--spare 0") == refusal("--spare needs --order")
+  for (options, named) in [
+    ("--order", "--order"),
+    ("--order --spare 5", "--order"),
+    ("--order 1 --spare", "--spare"),
+  ] {
+    run = run_on(bond, shed, options)
+    expect run.exit_code == 2 and run.stdout == "" and run.stderr.contains(named)
+  }
 }
 
 test "--trim needs --order, and a length that isn't negative" with scenarios {
-  with_tool(() => {
-    for options in ["--trim 10", "--trim 0", "--spare 5 --trim 10"] {
-      expect run_command("bond shed {options}") == refusal("--trim needs --order")
-    }
+  for options in ["--trim 10", "--trim 0", "--spare 5 --trim 10"] {
+    expect run_on(bond, shed, options) == refusal("--trim needs --order")
+  }
 
-    for value in [" wide", " -1", " -0.001", " 0.0625", " 1000000.001", " 5mm", "="] {
-      expect run_command("bond shed --order 5 --trim{value}") == refusal(
-        "--trim has to be a number within 1,000,000 of 0, with at most 3 decimal places, "
-          + "and can't be negative"
-      )
-    }
+  for value in [" wide", " -1", " -0.001", " 0.0625", " 1000000.001", " 5mm", "="] {
+    expect run_on(bond, shed, "--order 5 --trim{value}") == refusal(
+      "--trim has to be a number within 1,000,000 of 0, with at most 3 decimal places, "
+        + "and can't be negative"
+    )
+  }
 
-    run = run_command("bond shed --order 5 --trim")
-    expect run.exit_code == 2 and run.stdout == "" and run.stderr.contains("--trim")
-  })
+  run = run_on(bond, shed, "--order 5 --trim")
+  expect run.exit_code == 2 and run.stdout == "" and run.stderr.contains("--trim")
 }
 
 test "an option that's given twice takes its last value" with scenarios {
-  with_tool(() => {
-    expect run_command("bond shed --order 1 --order 2") == run_command("bond shed --order 2")
-    expect run_command("bond shed --order 1 --trim 9 --trim 2")
-      == run_command("bond shed --order 1 --trim 2")
-  })
+  expect run_on(bond, shed, "--order 1 --order 2") == run_on(bond, shed, "--order 2")
+  expect run_on(bond, shed, "--order 1 --trim 9 --trim 2")
+    == run_on(bond, shed, "--order 1 --trim 2")
 }
 
 test "the order changes nothing before it, whatever decimals the kerf has" with scenarios {
-  with_tool(() => {
-    write_file("stacked", bond.replace("shift right 150", ""))
-    (files, kerf) = (each("bond shed", "stacked shed"), each("0", "3.5", "0.001", "1000000"))
-    (plain, ordered) = (run_command(files), run_command("{files} --order {kerf}"))
-    expect ordered.exit_code == plain.exit_code
-    expect ordered.stdout.starts_with("{plain.stdout}\nOrder (mm, kerf {kerf}, spare 0%)\n")
-  })
+  (pattern, kerf) = (each(bond, stacked), each("0", "3.5", "0.001", "1000000"))
+  (plain, ordered) = (run_on(pattern, shed), run_on(pattern, shed, "--order {kerf}"))
+  expect ordered.exit_code == plain.exit_code
+  expect ordered.stdout.starts_with("{plain.stdout}\nOrder (mm, kerf {kerf}, spare 0%)\n")
 }
 
 test "the trim changes nothing above the order, whatever decimals it has" with scenarios {
-  with_tool(() => {
-    write_file("stacked", bond.replace("shift right 150", ""))
-    (files, trim) = (each("bond shed", "stacked shed"), each("0", "3.5", "0.001", "1000000"))
-    (plain, ordered) = (run_command(files), run_command("{files} --order 5 --trim {trim}"))
-    expect ordered.exit_code == plain.exit_code
-    expect ordered.stdout.starts_with("{plain.stdout}\nOrder (mm, kerf 5, trim {trim}, spare 0%)\n")
-  })
+  (pattern, trim) = (each(bond, stacked), each("0", "3.5", "0.001", "1000000"))
+  (plain, ordered) = (run_on(pattern, shed), run_on(pattern, shed, "--order 5 --trim {trim}"))
+  expect ordered.exit_code == plain.exit_code
+  expect ordered.stdout.starts_with("{plain.stdout}\nOrder (mm, kerf 5, trim {trim}, spare 0%)\n")
 }
 
 test "a trim that no stone has room for is cut short, and one that a wider stone has isn't"
     with scenarios {
-  with_tool(() => {
-    write_file("w", "units mm\nwall 285 140\nsliver 50\nlongest-joint 200")
-    narrow = "units mm\npanel 800 150\nmortar 10\npiece 0 0 290 140\n"
-    write_file("low", narrow + "piece 300 0 490 65\npiece 300 75 490 65")
-    write_file("wide", narrow + "piece 300 0 490 140")
-    expect run_command("low w --offset 0 0 --order 5 --trim 10").stdout
-      .ends_with("    1  290 x 140  285 x 140  290 x 140  0, 0         SHORT TRIM\n")
-    expect run_command("wide w --offset 0 0 --order 5 --trim 10").stdout
-      .ends_with("    1  490 x 140  285 x 140  295 x 140  0, 0\n")
-  })
+  wall = "units mm\nwall 285 140\nsliver 50\nlongest-joint 200"
+  narrow = "units mm\npanel 800 150\nmortar 10\npiece 0 0 290 140\n"
+  low = narrow + "piece 300 0 490 65\npiece 300 75 490 65"
+  wide = narrow + "piece 300 0 490 140"
+  expect run_on(low, wall, "--offset 0 0 --order 5 --trim 10").stdout
+    .ends_with("    1  290 x 140  285 x 140  290 x 140  0, 0         SHORT TRIM\n")
+  expect run_on(wide, wall, "--offset 0 0 --order 5 --trim 10").stdout
+    .ends_with("    1  490 x 140  285 x 140  295 x 140  0, 0\n")
 }
 
 test "an order of many times the largest wall is still exact" with scenarios {
-  with_tool(() => {
-    // The doors part the one stone in ten, and the kerf is too wide for any two parts to share.
-    doors = List.filled_by(9, index => "door {(index + 1) * 100_000} 0 1 1000000\n").join("")
-    write_file("p", "units m\npanel 1000000 1000000\nmortar 0.001\npiece 0 0 999999.999 999999.999")
-    write_file("w", "units m\nwall 1000000 1000000\nsliver 1\nlongest-joint 1000000\n{doors}")
-    expect run_command("p w --offset 0 0 --order 1000000 --spare 100").stdout.contains("""
-      Laid      999990998000.009001
-      Waste    9000008981999.991009
-      Spare     9999999980000.00001
-      Ordered  19999999960000.00002
-      """)
-  })
+  // The doors part the one stone in ten, and the kerf is too wide for any two parts to share.
+  doors = List.filled_by(9, index => "door {(index + 1) * 100_000} 0 1 1000000\n").join("")
+  pattern = "units m\npanel 1000000 1000000\nmortar 0.001\npiece 0 0 999999.999 999999.999"
+  wall = "units m\nwall 1000000 1000000\nsliver 1\nlongest-joint 1000000\n{doors}"
+  expect run_on(pattern, wall, "--offset 0 0 --order 1000000 --spare 100").stdout.contains("""
+    Laid      999990998000.009001
+    Waste    9000008981999.991009
+    Spare     9999999980000.00001
+    Ordered  19999999960000.00002
+    """)
 }
 
 test "a wall that's all door needs no stone" with scenarios {
-  with_tool(() => {
-    write_file("gateway", shed.replace("door 400 0 200 200", "door 0 0 900 440"))
-    expect run_command("bond gateway --order 5 --spare 10").stdout.ends_with("""
-      Order (mm, kerf 5, spare 10%)
-      Width  Height  Whole  To cut  Spare  Total
+  gateway = shed.replace("door 400 0 200 200", "door 0 0 900 440")
+  expect run_on(bond, gateway, "--order 5 --spare 10").stdout.ends_with("""
+    Order (mm, kerf 5, spare 10%)
+    Width  Height  Whole  To cut  Spare  Total
 
-      Stone ordered (square mm)
-      Laid     0
-      Waste    0
-      Spare    0
-      Ordered  0
+    Stone ordered (square mm)
+    Laid     0
+    Waste    0
+    Spare    0
+    Ordered  0
 
-      Sawing plan: none
+    Sawing plan: none
 
-      """)
-  })
+    """)
 }
 
 test "a wall that can't be built is refused" with scenarios {
-  with_tool(() => {
-    for (text, message) in [
-      (shed.replace("mm", "in"), "w:1: the pattern's units are mm"),
-      (shed.replace("sliver 50", ""), "w: there's no 'sliver' line"),
-      ("{shed}\nwindow 800 0 101 10", "w:6: this window isn't inside the wall"),
-      ("{shed}\nwindow 599 199 9 9", "w:6: this window overlaps the opening on line 5"),
-    ] {
-      write_file("w", text)
-      expect run_command("bond w") == refusal(message)
-    }
-  })
+  for (wall, message) in [
+    (shed.replace("mm", "in"), "w:1: the pattern's units are mm"),
+    (shed.replace("sliver 50", ""), "w: there's no 'sliver' line"),
+    ("{shed}\nwindow 800 0 101 10", "w:6: this window isn't inside the wall"),
+    ("{shed}\nwindow 599 199 9 9", "w:6: this window overlaps the opening on line 5"),
+  ] {
+    expect run_on(bond, wall) == refusal(message)
+  }
 }
 
 test "a wall in millimetres under a pattern in metres is refused, and not laid" with scenarios {
-  with_tool(() => {
-    write_file("p", "units m\npanel 0.3 0.15\nmortar 0.01\npiece 0 0 0.29 0.14")
-    write_file("w", "units m\nwall 1200 450\nsliver 50\nlongest-joint 200")
-    expect run_command(each("p w", "p w --offset 0 0")) == refusal(
-      "w: this wall could take 12,007,001 stones, and the limit is 10,000,000; "
-        + "are both files measured in m?"
-    )
-  })
+  pattern = "units m\npanel 0.3 0.15\nmortar 0.01\npiece 0 0 0.29 0.14"
+  wall = "units m\nwall 1200 450\nsliver 50\nlongest-joint 200"
+  expect run_on(pattern, wall, each("", "--offset 0 0")) == refusal(
+    "w: this wall could take 12,007,001 stones, and the limit is 10,000,000; "
+      + "are both files measured in m?"
+  )
 }
 
 test "the smallest stones on the largest wall are counted without overflow" with scenarios {
-  with_tool(() => {
-    write_file("p", "units m\npanel 0.002 0.002\nmortar 0.001\npiece 0 0 0.001 0.001")
-    write_file("w", "units m\nwall 1000000 1000000\nsliver 1\nlongest-joint 1")
-    expect run_command("p w").stderr.contains("could take 250,000,001,000,000,001 stones")
-  })
+  pattern = "units m\npanel 0.002 0.002\nmortar 0.001\npiece 0 0 0.001 0.001"
+  wall = "units m\nwall 1000000 1000000\nsliver 1\nlongest-joint 1"
+  expect run_on(pattern, wall).stderr.contains("could take 250,000,001,000,000,001 stones")
 }
 
 test "a damaged file gets a report or a refusal, and never a crash" (
@@ -297,20 +254,17 @@ test "a damaged file gets a report or a refusal, and never a crash" (
   var damaged = copy (if is_wall { shed } else { bond }).bytes
   index = Int(position) % damaged.size
   if new_byte is some(byte) { damaged[index] = byte } else { damaged.truncate(index) }
-  with_tool(() => {
-    write_file(if is_wall { "shed" } else { "bond" }, damaged)
-    run = run_command("bond shed")
-    if run.exit_code == 2 {
-      expect run.stdout == "" and run.stderr.lines().size == 1
-    } else {
-      expect run.exit_code <= 1 and run.stdout.contains("Cutting list") and run.stderr == ""
-    }
-  })
+  run = if is_wall { run_on(bond, damaged) } else { run_on(damaged, shed) }
+  if run.exit_code == 2 {
+    expect run.stdout == "" and run.stderr.lines().size == 1
+  } else {
+    expect run.exit_code <= 1 and run.stdout.contains("Cutting list") and run.stderr == ""
+  }
 }
 
 test "a reader that goes away ends the tool with 141" with scenarios {
-  with_tool(() => {
-    process = start_command("bond shed")
+  with_files(bond, shed, () => {
+    process = start_command("p w")
     process.close_output()
     expect process.wait_for_exit(1m) == 141
   })

@@ -1,12 +1,6 @@
 // Worked examples of the order, which the owner gave.
-import server/scenarios { CommandResult, run_command }
-import ./main
-
-pub fn expect_report(pattern: Str, wall: Str, options: Str, exit_code: u8, stdout: Str) {
-  scenarios.run(main.main, autostart: false, files: [("p", pattern), ("w", wall)], () => {
-    expect run_command("p w {options}") == CommandResult { exit_code, stdout }
-  })
-}
+import server/scenarios
+import ./command { printed, run_on }
 
 pub const bond = """
   units mm
@@ -61,7 +55,7 @@ test "two pieces share a stone if the kerf just fits" with scenarios {
         1  290 x 140  140 x 140  750, 150
 
     """
-  expect_report(bond, two_courses, "--offset 0 0 --order 10", 0, expected)
+  expect run_on(bond, two_courses, "--offset 0 0 --order 10") == printed(expected)
 }
 
 test "two pieces take a stone each if the kerf is a thousandth too wide" with scenarios {
@@ -102,7 +96,7 @@ test "two pieces take a stone each if the kerf is a thousandth too wide" with sc
         2  290 x 140  140 x 140  750, 150
 
     """
-  expect_report(bond, two_courses, "--order 10.001 --spare 15", 0, expected)
+  expect run_on(bond, two_courses, "--order 10.001 --spare 15") == printed(expected)
 }
 
 test "pieces move to stones of other sizes, and stones are changed to smaller ones" with scenarios {
@@ -182,7 +176,8 @@ test "pieces move to stones of other sizes, and stones are changed to smaller on
         6  290 x 190  150 x 90   900, 200
 
     """
-  expect_report(pattern, wall, "--offset 0 0 --order 5 --spare 10", 1, expected)
+  expect run_on(pattern, wall, "--offset 0 0 --order 5 --spare 10")
+    == printed(expected, exit_code: 1)
 }
 
 test "slivers and the parts of a parted stone are sawn too" with scenarios {
@@ -242,7 +237,7 @@ test "slivers and the parts of a parted stone are sawn too" with scenarios {
         2  12 x 6  5.75 x 6  18.75, 6.5
 
     """
-  expect_report(pattern, wall, "--offset 0 0 --order 0.125 --spare 0", 0, expected)
+  expect run_on(pattern, wall, "--offset 0 0 --order 0.125 --spare 0") == printed(expected)
 }
 
 test "a wall of whole stones has no sawing plan" with scenarios {
@@ -295,7 +290,8 @@ test "a wall of whole stones has no sawing plan" with scenarios {
     Sawing plan: none
 
     """
-  expect_report(pattern, wall, "--offset 0 0 --order 0 --spare 100", 1, expected)
+  expect run_on(pattern, wall, "--offset 0 0 --order 0 --spare 100")
+    == printed(expected, exit_code: 1)
 }
 
 const ashlar: Str = embed "../examples/ashlar.pattern"
@@ -303,5 +299,5 @@ const porch: Str = embed "../examples/porch.wall"
 const porch_order: Str = embed "../examples/porch.order"
 
 test "the README's porch" with scenarios {
-  expect_report(ashlar, porch, "--order 5 --spare 5", 0, porch_order)
+  expect run_on(ashlar, porch, "--order 5 --spare 5") == printed(porch_order)
 }

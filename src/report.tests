@@ -1,8 +1,8 @@
 // The proofs start after the files are read, and stop before the report is written. These tests go
 // from end to end: they write a generated job's files, run the command, and read what it prints.
-import server/scenarios { run_command, write_file }
+import server/scenarios { CommandResult }
+import ./command { run_on }
 import ./grid { Grid }
-import ./main
 import ./order { Percent }
 import ./samples { Job }
 import ./yard { Kerf, Trim }
@@ -24,6 +24,10 @@ fn wall_text(built: Wall) -> Text {
   "units cm\nwall {built.face.right} {built.face.top}\n"
     + "sliver {built.limits.sliver}\nlongest-joint {built.limits.longest_joint}\n"
     + built.openings.map(opening => "window {numbers(opening)}\n").join("")
+}
+
+fn run_job(job: Job, options: Str = "") -> CommandResult {
+  run_on(pattern_text(job), wall_text(job.wall), "--offset {job.offset.x} {job.offset.y} {options}")
 }
 
 // The whole numbers in a line of the report.
@@ -79,36 +83,32 @@ fn model_pieces(model: Grid, sliver: Int) -> Map<Described, Int> {
 test "the printed report is the model's wall" (seed: u32) with scenarios {
   job = samples.job(seed)
   (model, limits, offset) = (Grid(job), job.wall.limits, job.offset)
-  scenarios.run(main.main, autostart: false, () => {
-    write_file("p", pattern_text(job))
-    write_file("w", wall_text(job.wall))
-    run = run_command("p w --offset {offset.x} {offset.y}")
-    sections = run.stdout.split_text("\n\n").map(section => section.lines())
-    [summary, list, totals, long, meetings] = sections else panic("the report has five sections")
+  run = run_job(job)
+  sections = run.stdout.split_text("\n\n").map(section => section.lines())
+  [summary, list, totals, long, meetings] = sections else panic("the report has five sections")
 
-    patches = model.patches()
-    cut = patches.count(patch => patch.is_cut())
-    slivers = patches.count(patch => model.is_sliver(patch, limits.sliver))
-    expect numbers_in(summary[0])[2] == job.drawing.stones.size
-    expect numbers_in(summary[3]) == [patches.size, patches.size - cut, cut, slivers]
-    expect printed_pieces(list[2..]) == model_pieces(model, limits.sliver)
-    expect totals[1..].flat_map(row => numbers_in(row)) == [
-      model.squares.count(square => square is :stone(_)),
-      model.squares.count(square => square is :mortar),
-      model.squares.count(square => square is :opening),
-      model.squares.size,
-    ]
+  patches = model.patches()
+  cut = patches.count(patch => patch.is_cut())
+  slivers = patches.count(patch => model.is_sliver(patch, limits.sliver))
+  expect numbers_in(summary[0])[2] == job.drawing.stones.size
+  expect numbers_in(summary[3]) == [patches.size, patches.size - cut, cut, slivers]
+  expect printed_pieces(list[2..]) == model_pieces(model, limits.sliver)
+  expect totals[1..].flat_map(row => numbers_in(row)) == [
+    model.squares.count(square => square is :stone(_)),
+    model.squares.count(square => square is :mortar),
+    model.squares.count(square => square is :opening),
+    model.squares.size,
+  ]
 
-    // joints.tests and corners.tests compare these two lists with the model.
-    drawn = job.drawing.pattern()
-    expected_joints = long_joints(Layout(drawn, job.wall, offset).mortar, limits.longest_joint)
-    expected_meetings = four_corners(drawn, job.wall, offset)
-    expect rows_of(long)
-      == expected_joints.map(joint => both_places(job, joint.origin(), [joint.height()]))
-    expect rows_of(meetings) == expected_meetings.map(at => both_places(job, at, []))
-    expect run.exit_code
-      == if expected_joints.is_empty() and expected_meetings.is_empty() { 0 } else { 1 }
-  })
+  // joints.tests and corners.tests compare these two lists with the model.
+  drawn = job.drawing.pattern()
+  expected_joints = long_joints(Layout(drawn, job.wall, offset).mortar, limits.longest_joint)
+  expected_meetings = four_corners(drawn, job.wall, offset)
+  expect rows_of(long)
+    == expected_joints.map(joint => both_places(job, joint.origin(), [joint.height()]))
+  expect rows_of(meetings) == expected_meetings.map(at => both_places(job, at, []))
+  expect run.exit_code
+    == if expected_joints.is_empty() and expected_meetings.is_empty() { 0 } else { 1 }
 }
 
 test "the printed order is the model's" (seed: u32, kerf: Kerf, extra: Trim, percent: Percent)
@@ -116,36 +116,30 @@ test "the printed order is the model's" (seed: u32, kerf: Kerf, extra: Trim, per
   (job, has_trim) = (samples.job(seed), each(false, true))
   (trim, trim_option) = if has_trim { (extra, " --trim {extra}") } else { (0, "") }
   model = Grid(job)
-  scenarios.run(main.main, autostart: false, () => {
-    write_file("p", pattern_text(job))
-    write_file("w", wall_text(job.wall))
-    command = "p w --offset {job.offset.x} {job.offset.y}"
-    plain = run_command(command)
-    run = run_command("{command} --order {kerf} --spare {percent}{trim_option}")
-    expect run.exit_code == plain.exit_code and run.stdout.starts_with("{plain.stdout}\n")
-    sections = run.stdout.split_text("\n\n").map(section => section.lines())
-    [_, _, _, _, _, lines, totals, plan] = sections else panic("the order adds three sections")
+  plain = run_job(job)
+  run = run_job(job, "--order {kerf} --spare {percent}{trim_option}")
+  expect run.exit_code == plain.exit_code and run.stdout.starts_with("{plain.stdout}\n")
+  sections = run.stdout.split_text("\n\n").map(section => section.lines())
+  [_, _, _, _, _, lines, totals, plan] = sections else panic("the order adds three sections")
 
-    expect rows_of(lines) == yard.order_rows(job, kerf, trim, percent)
-    expect totals[1..].flat_map(row => numbers_in(row))
-      == yard.order_areas(job, kerf, trim, percent)
+  expect rows_of(lines) == yard.order_rows(job, kerf, trim, percent)
+  expect totals[1..].flat_map(row => numbers_in(row)) == yard.order_areas(job, kerf, trim, percent)
 
-    var expected = List<Planned>()
-    for index, sawn in yard.saw(job, kerf, trim) {
-      for patch in sawn.patches {
-        var notes = yard.notes_on(job, patch, trim)
-        if model.is_sliver(patch, job.wall.limits.sliver) { notes.insert(0, "SLIVER") }
-        var stone: List<Int> = [index + 1, sawn.width, sawn.height]
-        if has_trim {
-          stone.extend([yard.sawn_width(job, patch, trim), yard.outline_of(patch).height()])
-        }
-
-        expected.push((stone, patch.squares.sorted(), notes))
+  var expected = List<Planned>()
+  for index, sawn in yard.saw(job, kerf, trim) {
+    for patch in sawn.patches {
+      var notes = yard.notes_on(job, patch, trim)
+      if model.is_sliver(patch, job.wall.limits.sliver) { notes.insert(0, "SLIVER") }
+      var stone: List<Int> = [index + 1, sawn.width, sawn.height]
+      if has_trim {
+        stone.extend([yard.sawn_width(job, patch, trim), yard.outline_of(patch).height()])
       }
-    }
 
-    expect plan[min(2, plan.size)..].map(row => planned_piece(row, has_trim)) == expected
-  })
+      expected.push((stone, patch.squares.sorted(), notes))
+    }
+  }
+
+  expect plan[min(2, plan.size)..].map(row => planned_piece(row, has_trim)) == expected
 }
 
 // A stone's number and size with any size to saw, the squares of the wall that a piece of it fills,

@@ -1,25 +1,12 @@
 // Runs the command on drawings whose joints may be too thin.
 import random
-import server/scenarios { CommandResult, run_command }
+import server/scenarios
+import ./command { printed, refusal, run_on }
 import ./geometry { Rect }
 import ./joining { Sketch, squares_of }
 import ./length
-import ./main
-import ./order_examples { bond, expect_report, two_courses }
+import ./order_examples { bond, two_courses }
 import ./samples
-
-fn run_on(pattern: Str, wall: Str, options: Str = "") -> CommandResult {
-  var run = CommandResult {}
-  scenarios.run(main.main, autostart: false, files: [("p", pattern), ("w", wall)], () => {
-    run = run_command("p w {options}")
-  })
-
-  run
-}
-
-fn refusal(message: Str) -> CommandResult {
-  CommandResult { exit_code: 2, stderr: "stonelist: {message}\n" }
-}
 
 // Running bond, with its one stone drawn as two pieces. They join if the second is 100 wide.
 fn parted_bond(width: Str) -> Text {
@@ -77,7 +64,7 @@ test "a joint of exactly a fifth of the mortar is accepted" with scenarios {
     Sawing plan: none
 
     """
-  expect_report(parted_bond("98"), wall, "--offset 0 0 --order 5 --trim 10", 0, expected)
+  expect run_on(parted_bond("98"), wall, "--offset 0 0 --order 5 --trim 10") == printed(expected)
 }
 
 test "the fifth isn't rounded either way" with scenarios {

@@ -1,6 +1,7 @@
 // Worked examples of the trim, which the owner gave.
 import server/scenarios
-import ./order_examples { bond, expect_report, two_courses }
+import ./command { printed, run_on }
+import ./order_examples { bond, two_courses }
 
 test "two pieces that shared a stone take one each with their trim" with scenarios {
   expected = """
@@ -40,7 +41,7 @@ test "two pieces that shared a stone take one each with their trim" with scenari
         2  290 x 140  140 x 140  155 x 140  750, 150
 
     """
-  expect_report(bond, two_courses, "--offset 0 0 --order 10 --trim 15", 0, expected)
+  expect run_on(bond, two_courses, "--offset 0 0 --order 10 --trim 15") == printed(expected)
 }
 
 test "a trim of 0 is still shown" with scenarios {
@@ -81,7 +82,8 @@ test "a trim of 0 is still shown" with scenarios {
         1  290 x 140  140 x 140  140 x 140  750, 150
 
     """
-  expect_report(bond, two_courses, "--offset 0 0 --order 10 --trim 0 --spare 10", 0, expected)
+  expect run_on(bond, two_courses, "--offset 0 0 --order 10 --trim 0 --spare 10")
+    == printed(expected)
 }
 
 test "a trim with decimals doesn't move the best offset" with scenarios {
@@ -131,7 +133,7 @@ test "a trim with decimals doesn't move the best offset" with scenarios {
         2  290 x 140  100 x 140  102.5 x 140  750, 150
 
     """
-  expect_report(bond, wall, "--order 5 --trim 2.5", 0, expected)
+  expect run_on(bond, wall, "--order 5 --trim 2.5") == printed(expected)
 }
 
 test "only pieces that are narrower than their stones get the trim" with scenarios {
@@ -211,7 +213,8 @@ test "only pieces that are narrower than their stones get the trim" with scenari
         6  490 x 190  90 x 90    110 x 90   700, 200
 
     """
-  expect_report(pattern, wall, "--offset 0 0 --order 5 --trim 20 --spare 10", 1, expected)
+  expect run_on(pattern, wall, "--offset 0 0 --order 5 --trim 20 --spare 10")
+    == printed(expected, exit_code: 1)
 }
 
 test "the trim is in the drawing's units, and leaves notches as they are" with scenarios {
@@ -271,7 +274,7 @@ test "the trim is in the drawing's units, and leaves notches as they are" with s
         3  12 x 6  5.75 x 6  6.125 x 6  18.75, 6.5
 
     """
-  expect_report(pattern, wall, "--offset 0 0 --order 0.125 --trim 0.375", 0, expected)
+  expect run_on(pattern, wall, "--offset 0 0 --order 0.125 --trim 0.375") == printed(expected)
 }
 
 test "a piece that no size can give all its trim is marked, and one on a wider size isn't"
@@ -322,7 +325,7 @@ test "a piece that no size can give all its trim is marked, and one on a wider s
         2  490 x 140  285 x 140  295 x 140  0, 0
 
     """
-  expect_report(pattern, wall, "--offset 5 0 --order 5 --trim 10", 0, expected)
+  expect run_on(pattern, wall, "--offset 5 0 --order 5 --trim 10") == printed(expected)
 }
 
 test "a notched piece that reaches its stone's right end has its trim at the left" with scenarios {
@@ -364,7 +367,7 @@ test "a notched piece that reaches its stone's right end has its trim at the lef
         2  290 x 140  250 x 140  260 x 140  0, 0         notch 50 x 60 at 200, 0; trim 10 at left
 
     """
-  expect_report(bond, wall, "--offset 40 0 --order 5 --trim 10", 0, expected)
+  expect run_on(bond, wall, "--offset 40 0 --order 5 --trim 10") == printed(expected)
 }
 
 test "one that's cut at both ends has it at the right" with scenarios {
@@ -404,7 +407,7 @@ test "one that's cut at both ends has it at the right" with scenarios {
         1  290 x 140  200 x 140  210 x 140  0, 0         notch 60 x 60 at 0, 0; trim 10 at right
 
     """
-  expect_report(bond, wall, "--offset 40 0 --order 5 --trim 10", 0, expected)
+  expect run_on(bond, wall, "--offset 40 0 --order 5 --trim 10") == printed(expected)
 }
 
 test "the note gives the trim that the piece really gets" with scenarios {
@@ -451,5 +454,5 @@ test "the note gives the trim that the piece really gets" with scenarios {
         3  290 x 140  130 x 140  140 x 140  445, 150
 
     """
-  expect_report(bond, wall, "--offset 5 0 --order 5 --trim 10", 0, expected)
+  expect run_on(bond, wall, "--offset 5 0 --order 5 --trim 10") == printed(expected)
 }
