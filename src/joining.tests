@@ -4,28 +4,12 @@ import random
 import ./geometry { Point, Rect }
 import ./pattern { Flaw, Pattern }
 import ./repeat { Repeat }
-import ./samples { square_in_panel }
-
-pub data Sketch { repeat: Repeat, mortar: Int, pieces: List<Rect> }
+import ./samples { Sketch, square_in_panel, squares_of }
 
 // Any point of any hole will do as its place, so that's left out here and checked by itself.
 type Verdict = stones(List<Rect>) | flawed(Flaw) | has_hole
 
-pub fn squares_of(rect: Rect) -> List<(Int, Int)> {
-  var squares = List<(Int, Int)>()
-  for x in rect.left..rect.right {
-    for y in rect.bottom..rect.top { squares.push((x, y)) }
-  }
-
-  squares
-}
-
 fn beside(x: Int, y: Int) -> List<(Int, Int)> { [(x - 1, y), (x + 1, y), (x, y - 1), (x, y + 1)] }
-
-pub fn Sketch.piece_at(self, x: Int, y: Int) -> Int? {
-  (across, up) = square_in_panel(@repeat, x, y)
-  @pieces.find_where(piece => piece.left <= across < piece.right and piece.bottom <= up < piece.top)
-}
 
 // Whether x, y is the top right of a square of mortar that's wider than a joint.
 fn Sketch.is_hole(self, x: Int, y: Int) -> Bool {
@@ -109,7 +93,7 @@ fn Sketch.verdict(self) -> Verdict {
 fn slipped(seed: u32) -> Sketch {
   var rng = random.new(seed)
   good = samples.drawing(edit rng)
-  var sketch = Sketch { repeat: good.repeat, mortar: good.mortar, pieces: good.pieces }
+  var sketch = good.sketch()
   for _ in 0..rng.between(1, 2) {
     if sketch.pieces.is_empty() { break }
     index = rng.below(sketch.pieces.size)

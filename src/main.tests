@@ -1,18 +1,9 @@
 // These tests run the real main on a simulated machine.
 import server/scenarios { run_command, start_command }
 import ./command { printed, refusal, run_on, with_files }
+import ./inputs { split_bond }
 
-// Running bond, as one stone that the panel's edge cuts in two.
-const bond = """
-  units mm
-  panel 300 150
-  shift right 150
-  mortar 10
-  piece 0 0 190 140
-  piece 200 0 100 140
-  """
-
-const stacked = bond.replace("shift right 150", "")
+const stacked = split_bond.replace("shift right 150", "")
 
 const shed = """
   units mm
@@ -50,15 +41,15 @@ test "prints the whole report" with scenarios {
     Places where four corners meet: none
 
     """
-  expect run_on(bond, shed, "--offset 0 0") == printed(expected)
+  expect run_on(split_bond, shed, "--offset 0 0") == printed(expected)
 }
 
 test "without --offset, the wall is laid at the best one" with scenarios {
-  best = run_on(bond, shed).stdout
+  best = run_on(split_bond, shed).stdout
   expect best.contains("Offset   190, 0 (leaves the fewest slivers)")
     and best.contains("with 0 slivers")
   expect best.replace("leaves the fewest slivers", "as given")
-    == run_on(bond, shed, "--offset 190 0").stdout
+    == run_on(split_bond, shed, "--offset 190 0").stdout
 }
 
 test "bad joints are listed after the cutting list, and the exit code is 1" with scenarios {
@@ -85,7 +76,7 @@ test "bad joints are listed after the cutting list, and the exit code is 1" with
   lenient = shed.replace("longest-joint 200", "longest-joint 440")
   expect run_on(stacked, lenient, "--offset 20 0").exit_code == 1
   strict = shed.replace("longest-joint 200", "longest-joint 159")
-  expect run_on(bond, strict, "--offset 0 0").exit_code == 1
+  expect run_on(split_bond, strict, "--offset 0 0").exit_code == 1
 }
 
 test "fractions of a unit stay exact, even on the largest wall" with scenarios {
@@ -101,11 +92,11 @@ test "fractions of a unit stay exact, even on the largest wall" with scenarios {
 
 test "a door isn't lost when the comment above it ends in a carriage return" with scenarios {
   pasted = shed.replace("door", "# The way in\rdoor")
-  expect run_on(bond, pasted) == run_on(bond, shed)
+  expect run_on(split_bond, pasted) == run_on(split_bond, shed)
 }
 
 test "a bad command line or file is refused" with scenarios {
-  with_files(bond, shed, () => {
+  with_files(split_bond, shed, () => {
     expect run_command("p x") == refusal("x: no such file or folder")
     expect run_command("w p")
       == refusal("w:2: 'wall' isn't one of: units, panel, shift, mortar, piece")
@@ -119,60 +110,60 @@ test "a bad command line or file is refused" with scenarios {
 
 test "a bad kerf or percentage is refused by its option's name" with scenarios {
   kerf = each("-1", "-0.001", "0.0625", "1000000.001", "5mm", "")
-  expect run_on(bond, shed, "--order={kerf}") == refusal(
+  expect run_on(split_bond, shed, "--order={kerf}") == refusal(
     "--order has to be a number within 1,000,000 of 0, with at most 3 decimal places, "
       + "and can't be negative"
   )
   for spare in ["-1", "101", "2.5", "5%", "99999999999999999999"] {
-    expect run_on(bond, shed, "--order 5 --spare {spare}")
+    expect run_on(split_bond, shed, "--order 5 --spare {spare}")
       == refusal("--spare has to be a whole number from 0 to 100")
   }
 }
 
 test "--spare needs --order, and each needs a value" with scenarios {
-  expect run_on(bond, shed, "--spare 5") == refusal("--spare needs --order")
-  expect run_on(bond, shed, "--spare 0") == refusal("--spare needs --order")
+  expect run_on(split_bond, shed, "--spare 5") == refusal("--spare needs --order")
+  expect run_on(split_bond, shed, "--spare 0") == refusal("--spare needs --order")
   for (options, named) in [
     ("--order", "--order"),
     ("--order --spare 5", "--order"),
     ("--order 1 --spare", "--spare"),
   ] {
-    run = run_on(bond, shed, options)
+    run = run_on(split_bond, shed, options)
     expect run.exit_code == 2 and run.stdout == "" and run.stderr.contains(named)
   }
 }
 
 test "--trim needs --order, and a length that isn't negative" with scenarios {
   for options in ["--trim 10", "--trim 0", "--spare 5 --trim 10"] {
-    expect run_on(bond, shed, options) == refusal("--trim needs --order")
+    expect run_on(split_bond, shed, options) == refusal("--trim needs --order")
   }
 
   for value in [" wide", " -1", " -0.001", " 0.0625", " 1000000.001", " 5mm", "="] {
-    expect run_on(bond, shed, "--order 5 --trim{value}") == refusal(
+    expect run_on(split_bond, shed, "--order 5 --trim{value}") == refusal(
       "--trim has to be a number within 1,000,000 of 0, with at most 3 decimal places, "
         + "and can't be negative"
     )
   }
 
-  run = run_on(bond, shed, "--order 5 --trim")
+  run = run_on(split_bond, shed, "--order 5 --trim")
   expect run.exit_code == 2 and run.stdout == "" and run.stderr.contains("--trim")
 }
 
 test "an option that's given twice takes its last value" with scenarios {
-  expect run_on(bond, shed, "--order 1 --order 2") == run_on(bond, shed, "--order 2")
-  expect run_on(bond, shed, "--order 1 --trim 9 --trim 2")
-    == run_on(bond, shed, "--order 1 --trim 2")
+  expect run_on(split_bond, shed, "--order 1 --order 2") == run_on(split_bond, shed, "--order 2")
+  expect run_on(split_bond, shed, "--order 1 --trim 9 --trim 2")
+    == run_on(split_bond, shed, "--order 1 --trim 2")
 }
 
 test "the order changes nothing before it, whatever decimals the kerf has" with scenarios {
-  (pattern, kerf) = (each(bond, stacked), each("0", "3.5", "0.001", "1000000"))
+  (pattern, kerf) = (each(split_bond, stacked), each("0", "3.5", "0.001", "1000000"))
   (plain, ordered) = (run_on(pattern, shed), run_on(pattern, shed, "--order {kerf}"))
   expect ordered.exit_code == plain.exit_code
   expect ordered.stdout.starts_with("{plain.stdout}\nOrder (mm, kerf {kerf}, spare 0%)\n")
 }
 
 test "the trim changes nothing above the order, whatever decimals it has" with scenarios {
-  (pattern, trim) = (each(bond, stacked), each("0", "3.5", "0.001", "1000000"))
+  (pattern, trim) = (each(split_bond, stacked), each("0", "3.5", "0.001", "1000000"))
   (plain, ordered) = (run_on(pattern, shed), run_on(pattern, shed, "--order 5 --trim {trim}"))
   expect ordered.exit_code == plain.exit_code
   expect ordered.stdout.starts_with("{plain.stdout}\nOrder (mm, kerf 5, trim {trim}, spare 0%)\n")
@@ -205,7 +196,7 @@ test "an order of many times the largest wall is still exact" with scenarios {
 
 test "a wall that's all door needs no stone" with scenarios {
   gateway = shed.replace("door 400 0 200 200", "door 0 0 900 440")
-  expect run_on(bond, gateway, "--order 5 --spare 10").stdout.ends_with("""
+  expect run_on(split_bond, gateway, "--order 5 --spare 10").stdout.ends_with("""
     Order (mm, kerf 5, spare 10%)
     Width  Height  Whole  To cut  Spare  Total
 
@@ -227,7 +218,7 @@ test "a wall that can't be built is refused" with scenarios {
     ("{shed}\nwindow 800 0 101 10", "w:6: this window isn't inside the wall"),
     ("{shed}\nwindow 599 199 9 9", "w:6: this window overlaps the opening on line 5"),
   ] {
-    expect run_on(bond, wall) == refusal(message)
+    expect run_on(split_bond, wall) == refusal(message)
   }
 }
 
@@ -251,10 +242,10 @@ test "a damaged file gets a report or a refusal, and never a crash" (
   position: u8,
   new_byte: u8?,
 ) with scenarios {
-  var damaged = copy (if is_wall { shed } else { bond }).bytes
+  var damaged = copy (if is_wall { shed } else { split_bond }).bytes
   index = Int(position) % damaged.size
   if new_byte is some(byte) { damaged[index] = byte } else { damaged.truncate(index) }
-  run = if is_wall { run_on(bond, damaged) } else { run_on(damaged, shed) }
+  run = if is_wall { run_on(split_bond, damaged) } else { run_on(damaged, shed) }
   if run.exit_code == 2 {
     expect run.stdout == "" and run.stderr.lines().size == 1
   } else {
@@ -263,7 +254,7 @@ test "a damaged file gets a report or a refusal, and never a crash" (
 }
 
 test "a reader that goes away ends the tool with 141" with scenarios {
-  with_files(bond, shed, () => {
+  with_files(split_bond, shed, () => {
     process = start_command("p w")
     process.close_output()
     expect process.wait_for_exit(1m) == 141

@@ -1,21 +1,9 @@
 // Worked examples of the order, which the owner gave.
 import server/scenarios
 import ./command { printed, run_on }
-
-pub const bond = """
-  units mm
-  panel 300 150
-  shift right 150
-  mortar 10
-  piece 0 0 290 140
-  """
-
-pub const two_courses = """
-  units mm
-  wall 890 290
-  sliver 50
-  longest-joint 450
-  """
+import ./inputs {
+  five_stone_pattern, five_stone_wall, inch_pattern, inch_wall, running_bond, two_courses,
+}
 
 test "two pieces share a stone if the kerf just fits" with scenarios {
   expected = """
@@ -55,7 +43,7 @@ test "two pieces share a stone if the kerf just fits" with scenarios {
         1  290 x 140  140 x 140  750, 150
 
     """
-  expect run_on(bond, two_courses, "--offset 0 0 --order 10") == printed(expected)
+  expect run_on(running_bond, two_courses, "--offset 0 0 --order 10") == printed(expected)
 }
 
 test "two pieces take a stone each if the kerf is a thousandth too wide" with scenarios {
@@ -96,28 +84,10 @@ test "two pieces take a stone each if the kerf is a thousandth too wide" with sc
         2  290 x 140  140 x 140  750, 150
 
     """
-  expect run_on(bond, two_courses, "--order 10.001 --spare 15") == printed(expected)
+  expect run_on(running_bond, two_courses, "--order 10.001 --spare 15") == printed(expected)
 }
 
 test "pieces move to stones of other sizes, and stones are changed to smaller ones" with scenarios {
-  pattern = """
-    units mm
-    panel 800 300
-    shift right 130
-    mortar 10
-    piece 0 0 490 190
-    piece 500 0 290 190
-    piece 0 200 90 90
-    piece 100 200 290 90
-    piece 400 200 390 90
-    """
-  wall = """
-    units mm
-    wall 1050 470
-    sliver 50
-    longest-joint 450
-    window 400 120 300 260
-    """
   expected = """
     Pattern  800 x 300 mm, 5 stones drawn as 5 pieces
     Wall     1050 x 470 mm, 1 opening
@@ -176,25 +146,11 @@ test "pieces move to stones of other sizes, and stones are changed to smaller on
         6  290 x 190  150 x 90   900, 200
 
     """
-  expect run_on(pattern, wall, "--offset 0 0 --order 5 --spare 10")
+  expect run_on(five_stone_pattern, five_stone_wall, "--offset 0 0 --order 5 --spare 10")
     == printed(expected, exit_code: 1)
 }
 
 test "slivers and the parts of a parted stone are sawn too" with scenarios {
-  pattern = """
-    units in
-    panel 12.5 6.5
-    shift right 6.25
-    mortar 0.5
-    piece 0 0 12 6
-    """
-  wall = """
-    units in
-    wall 24.5 12.5
-    sliver 2
-    longest-joint 18
-    window 1.5 0 4 8
-    """
   expected = """
     Pattern  12.5 x 6.5 in, 1 stone drawn as 1 piece
     Wall     24.5 x 12.5 in, 1 opening
@@ -237,7 +193,8 @@ test "slivers and the parts of a parted stone are sawn too" with scenarios {
         2  12 x 6  5.75 x 6  18.75, 6.5
 
     """
-  expect run_on(pattern, wall, "--offset 0 0 --order 0.125 --spare 0") == printed(expected)
+  expect run_on(inch_pattern, inch_wall, "--offset 0 0 --order 0.125 --spare 0")
+    == printed(expected)
 }
 
 test "a wall of whole stones has no sawing plan" with scenarios {

@@ -3,31 +3,19 @@
 import server/scenarios { CommandResult }
 import ./command { run_on }
 import ./grid { Grid }
+import ./inputs { pattern_text, wall_text }
 import ./order { Percent }
 import ./samples { Job }
 import ./yard { Kerf, Trim }
 
-fn numbers(rect: Rect) -> Text { "{rect.left} {rect.bottom} {rect.width()} {rect.height()}" }
-
-fn pattern_text(job: Job) -> Text {
-  repeat = job.drawing.repeat
-  shift = match repeat.shift {
-    :right(amount) => "right {amount}"
-    :up(amount) => "up {amount}"
-  }
-
-  "units cm\npanel {repeat.width} {repeat.height}\nshift {shift}\nmortar {job.drawing.mortar}\n"
-    + job.drawing.pieces.map(piece => "piece {numbers(piece)}\n").join("")
-}
-
-fn wall_text(built: Wall) -> Text {
-  "units cm\nwall {built.face.right} {built.face.top}\n"
-    + "sliver {built.limits.sliver}\nlongest-joint {built.limits.longest_joint}\n"
-    + built.openings.map(opening => "window {numbers(opening)}\n").join("")
-}
-
+// Each of the job's squares is one unit, so the report has only whole numbers.
 fn run_job(job: Job, options: Str = "") -> CommandResult {
-  run_on(pattern_text(job), wall_text(job.wall), "--offset {job.offset.x} {job.offset.y} {options}")
+  in_units = job.scaled(length.unit)
+  run_on(
+    pattern_text(in_units.drawing.sketch()),
+    wall_text(in_units.wall),
+    "--offset {job.offset.x} {job.offset.y} {options}",
+  )
 }
 
 // The whole numbers in a line of the report.

@@ -33,6 +33,27 @@ pub fn Drawing.stones_on(self, area: Rect) -> List<Rect> {
   found
 }
 
+// What a pattern's file says, which may be wrong in any way.
+pub data Sketch { repeat: Repeat, mortar: Int, pieces: List<Rect> }
+
+pub fn Drawing.sketch(self) -> Sketch {
+  Sketch { repeat: @repeat, mortar: @mortar, pieces: @pieces }
+}
+
+pub fn Sketch.piece_at(self, x: Int, y: Int) -> Int? {
+  (across, up) = square_in_panel(@repeat, x, y)
+  @pieces.find_where(piece => piece.left <= across < piece.right and piece.bottom <= up < piece.top)
+}
+
+pub fn squares_of(rect: Rect) -> List<(Int, Int)> {
+  var squares = List<(Int, Int)>()
+  for x in rect.left..rect.right {
+    for y in rect.bottom..rect.top { squares.push((x, y)) }
+  }
+
+  squares
+}
+
 // The square of the panel that x, y is a repeat of, found by stepping from panel to panel.
 pub fn square_in_panel(repeat: Repeat, x: Int, y: Int) -> (Int, Int) {
   (across, up) = match repeat.shift {

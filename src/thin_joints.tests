@@ -3,15 +3,12 @@ import random
 import server/scenarios
 import ./command { printed, refusal, run_on }
 import ./geometry { Rect }
-import ./joining { Sketch, squares_of }
+import ./inputs { first_piece_line, pattern_text, running_bond, split_bond, two_courses, wall_of }
 import ./length
-import ./order_examples { bond, two_courses }
-import ./samples
+import ./samples { Sketch, squares_of }
 
-// Running bond, with its one stone drawn as two pieces. They join if the second is 100 wide.
-fn parted_bond(width: Str) -> Text {
-  bond.replace("piece 0 0 290 140", "piece 0 0 190 140\npiece 200 0 {width} 140")
-}
+// The split bond, with another width for the piece that reaches the panel's edge if it's 100 wide.
+fn parted_bond(width: Str) -> Text { split_bond.replace("piece 200 0 100", "piece 200 0 {width}") }
 
 test "a piece that stops a hair short of the panel's edge is refused" with scenarios {
   expect run_on(parted_bond("99.999"), two_courses, each("", "--offset 0 0 --order 5")) == refusal(
@@ -21,14 +18,15 @@ test "a piece that stops a hair short of the panel's edge is refused" with scena
 }
 
 test "so is a stone that nearly touches its own repeat" with scenarios {
-  expect run_on(bond.replace("290 140", each("290 149", "299 140")), two_courses) == refusal(
-    "p:5: the joint between the piece on line 5 and its own repeat is too thin: "
-      + "1 is less than a fifth of 'mortar'; check the piece, and 'mortar' on line 4"
-  )
+  expect run_on(running_bond.replace("290 140", each("290 149", "299 140")), two_courses)
+    == refusal(
+      "p:5: the joint between the piece on line 5 and its own repeat is too thin: "
+        + "1 is less than a fifth of 'mortar'; check the piece, and 'mortar' on line 4"
+    )
 }
 
 test "a joint of exactly a fifth of the mortar is accepted" with scenarios {
-  wall = two_courses.replace("890 290", "598 140")
+  wall = wall_of(598, 140)
   expected = """
     Pattern  300 x 150 mm, 2 stones drawn as 2 pieces
     Wall     598 x 140 mm, 0 openings
@@ -79,14 +77,13 @@ test "any other fault is reported before a thin joint" with scenarios {
     == refusal("p:4: the gap at 100, 0 is wider and taller than this; is a piece missing?")
   for (wall, options) in [
     (two_courses.replace("mm", "in"), ""),
-    ("{two_courses}\ndoor 800 0 100 100", ""),
+    (wall_of(890, 290, ["door 800 0 100 100"]), ""),
     (two_courses, "--offset 1 up"),
   ] {
-    expect run_on(thin, wall, options) == run_on(bond, wall, options)
+    expect run_on(thin, wall, options) == run_on(running_bond, wall, options)
   }
 
-  expect run_on(thin, two_courses.replace("890 290", "890000 290000")).stderr
-    .contains("the limit is 10,000,000")
+  expect run_on(thin, wall_of(890_000, 290_000)).stderr.contains("the limit is 10,000,000")
 }
 
 // A good drawing, enlarged so that there's room for thin joints, after up to three slips. Each
@@ -94,7 +91,7 @@ test "any other fault is reported before a thin joint" with scenarios {
 fn slipped(seed: u32) -> Sketch {
   var rng = random.new(seed)
   good = samples.job(seed).scaled(5).drawing
-  var sketch = Sketch { repeat: good.repeat, mortar: good.mortar, pieces: good.pieces }
+  var sketch = good.sketch()
   for _ in 0..rng.between(1, 3) {
     index = rng.below(sketch.pieces.size)
     Rect { left, bottom, right, top } = sketch.pieces[index]
@@ -109,22 +106,6 @@ fn slipped(seed: u32) -> Sketch {
   }
 
   sketch
-}
-
-fn lengths(values: [Int]) -> Text { values.map(value => length.text(value)).join(" ") }
-
-// The first piece is on line 5.
-fn file_of(sketch: Sketch) -> Text {
-  shift = match sketch.repeat.shift {
-    :right(amount) => "right {length.text(amount)}"
-    :up(amount) => "up {length.text(amount)}"
-  }
-
-  panel = lengths([sketch.repeat.width, sketch.repeat.height])
-  "units m\npanel {panel}\nshift {shift}\nmortar {length.text(sketch.mortar)}\n"
-    + sketch.pieces
-      .map(piece => "piece {lengths([piece.left, piece.bottom, piece.width(), piece.height()])}\n")
-      .join("")
 }
 
 // Where a line goes from one piece through mortar to another.
@@ -167,7 +148,7 @@ test "a drawing is too thin just if a walk over it finds a thin joint, and the t
   seed: u32,
 ) with scenarios {
   sketch = slipped(seed)
-  run = run_on(file_of(sketch), "units m\nwall 0.001 0.001\nsliver 1\nlongest-joint 1")
+  run = run_on(pattern_text(sketch), "units cm\nwall 0.001 0.001\nsliver 1\nlongest-joint 1")
   thin = crossings(sketch).filter(crossing => is_thin(crossing, sketch))
   if not joins(sketch) {
     expect run.exit_code == 2 and not run.stderr.contains("too thin")
@@ -175,7 +156,7 @@ test "a drawing is too thin just if a walk over it finds a thin joint, and the t
     expect run.exit_code == 2 and run.stdout == ""
     (before, after) = run.stderr.cut_text(" is too thin: ")
     expect after?.starts_with("{length.text(least)} is less") == true
-    named = before.words().filter_map(word => word.to_int()).map(line => line - 5)
+    named = before.words().filter_map(word => word.to_int()).map(line => line - first_piece_line)
     expect thin.any(crossing => crossing.width == least and crossing.pieces == named)
   } else {
     expect run.exit_code == 0 and run.stdout.contains("Cutting list")

@@ -1,7 +1,9 @@
 // Worked examples of the trim, which the owner gave.
 import server/scenarios
 import ./command { printed, run_on }
-import ./order_examples { bond, two_courses }
+import ./inputs {
+  five_stone_pattern, five_stone_wall, inch_pattern, inch_wall, running_bond, two_courses, wall_of,
+}
 
 test "two pieces that shared a stone take one each with their trim" with scenarios {
   expected = """
@@ -41,7 +43,7 @@ test "two pieces that shared a stone take one each with their trim" with scenari
         2  290 x 140  140 x 140  155 x 140  750, 150
 
     """
-  expect run_on(bond, two_courses, "--offset 0 0 --order 10 --trim 15") == printed(expected)
+  expect run_on(running_bond, two_courses, "--offset 0 0 --order 10 --trim 15") == printed(expected)
 }
 
 test "a trim of 0 is still shown" with scenarios {
@@ -82,17 +84,12 @@ test "a trim of 0 is still shown" with scenarios {
         1  290 x 140  140 x 140  140 x 140  750, 150
 
     """
-  expect run_on(bond, two_courses, "--offset 0 0 --order 10 --trim 0 --spare 10")
+  expect run_on(running_bond, two_courses, "--offset 0 0 --order 10 --trim 0 --spare 10")
     == printed(expected)
 }
 
 test "a trim with decimals doesn't move the best offset" with scenarios {
-  wall = """
-    units mm
-    wall 850 290
-    sliver 50
-    longest-joint 450
-    """
+  wall = wall_of(850, 290)
   expected = """
     Pattern  300 x 150 mm, 1 stone drawn as 1 piece
     Wall     850 x 290 mm, 0 openings
@@ -133,28 +130,10 @@ test "a trim with decimals doesn't move the best offset" with scenarios {
         2  290 x 140  100 x 140  102.5 x 140  750, 150
 
     """
-  expect run_on(bond, wall, "--order 5 --trim 2.5") == printed(expected)
+  expect run_on(running_bond, wall, "--order 5 --trim 2.5") == printed(expected)
 }
 
 test "only pieces that are narrower than their stones get the trim" with scenarios {
-  pattern = """
-    units mm
-    panel 800 300
-    shift right 130
-    mortar 10
-    piece 0 0 490 190
-    piece 500 0 290 190
-    piece 0 200 90 90
-    piece 100 200 290 90
-    piece 400 200 390 90
-    """
-  wall = """
-    units mm
-    wall 1050 470
-    sliver 50
-    longest-joint 450
-    window 400 120 300 260
-    """
   expected = """
     Pattern  800 x 300 mm, 5 stones drawn as 5 pieces
     Wall     1050 x 470 mm, 1 opening
@@ -213,25 +192,11 @@ test "only pieces that are narrower than their stones get the trim" with scenari
         6  490 x 190  90 x 90    110 x 90   700, 200
 
     """
-  expect run_on(pattern, wall, "--offset 0 0 --order 5 --trim 20 --spare 10")
+  expect run_on(five_stone_pattern, five_stone_wall, "--offset 0 0 --order 5 --trim 20 --spare 10")
     == printed(expected, exit_code: 1)
 }
 
 test "the trim is in the drawing's units, and leaves notches as they are" with scenarios {
-  pattern = """
-    units in
-    panel 12.5 6.5
-    shift right 6.25
-    mortar 0.5
-    piece 0 0 12 6
-    """
-  wall = """
-    units in
-    wall 24.5 12.5
-    sliver 2
-    longest-joint 18
-    window 1.5 0 4 8
-    """
   expected = """
     Pattern  12.5 x 6.5 in, 1 stone drawn as 1 piece
     Wall     24.5 x 12.5 in, 1 opening
@@ -274,7 +239,8 @@ test "the trim is in the drawing's units, and leaves notches as they are" with s
         3  12 x 6  5.75 x 6  6.125 x 6  18.75, 6.5
 
     """
-  expect run_on(pattern, wall, "--offset 0 0 --order 0.125 --trim 0.375") == printed(expected)
+  expect run_on(inch_pattern, inch_wall, "--offset 0 0 --order 0.125 --trim 0.375")
+    == printed(expected)
 }
 
 test "a piece that no size can give all its trim is marked, and one on a wider size isn't"
@@ -287,7 +253,7 @@ test "a piece that no size can give all its trim is marked, and one on a wider s
     piece 0 0 290 140
     piece 300 0 490 140
     """
-  wall = two_courses.replace("890 290", "780 140")
+  wall = wall_of(780, 140)
   expected = """
     Pattern  800 x 150 mm, 2 stones drawn as 2 pieces
     Wall     780 x 140 mm, 0 openings
@@ -329,7 +295,7 @@ test "a piece that no size can give all its trim is marked, and one on a wider s
 }
 
 test "a notched piece that reaches its stone's right end has its trim at the left" with scenarios {
-  wall = two_courses.replace("890 290", "550 140") + "\ndoor 200 0 100 60"
+  wall = wall_of(550, 140, ["door 200 0 100 60"])
   expected = """
     Pattern  300 x 150 mm, 1 stone drawn as 1 piece
     Wall     550 x 140 mm, 1 opening
@@ -367,11 +333,11 @@ test "a notched piece that reaches its stone's right end has its trim at the lef
         2  290 x 140  250 x 140  260 x 140  0, 0         notch 50 x 60 at 200, 0; trim 10 at left
 
     """
-  expect run_on(bond, wall, "--offset 40 0 --order 5 --trim 10") == printed(expected)
+  expect run_on(running_bond, wall, "--offset 40 0 --order 5 --trim 10") == printed(expected)
 }
 
 test "one that's cut at both ends has it at the right" with scenarios {
-  wall = two_courses.replace("890 290", "200 140") + "\ndoor 0 0 60 60"
+  wall = wall_of(200, 140, ["door 0 0 60 60"])
   expected = """
     Pattern  300 x 150 mm, 1 stone drawn as 1 piece
     Wall     200 x 140 mm, 1 opening
@@ -407,11 +373,11 @@ test "one that's cut at both ends has it at the right" with scenarios {
         1  290 x 140  200 x 140  210 x 140  0, 0         notch 60 x 60 at 0, 0; trim 10 at right
 
     """
-  expect run_on(bond, wall, "--offset 40 0 --order 5 --trim 10") == printed(expected)
+  expect run_on(running_bond, wall, "--offset 40 0 --order 5 --trim 10") == printed(expected)
 }
 
 test "the note gives the trim that the piece really gets" with scenarios {
-  wall = two_courses.replace("890 290", "575 290") + "\ndoor 270 0 100 60"
+  wall = wall_of(575, 290, ["door 270 0 100 60"])
   expected = """
     Pattern  300 x 150 mm, 1 stone drawn as 1 piece
     Wall     575 x 290 mm, 1 opening
@@ -454,5 +420,5 @@ test "the note gives the trim that the piece really gets" with scenarios {
         3  290 x 140  130 x 140  140 x 140  445, 150
 
     """
-  expect run_on(bond, wall, "--offset 5 0 --order 5 --trim 10") == printed(expected)
+  expect run_on(running_bond, wall, "--offset 5 0 --order 5 --trim 10") == printed(expected)
 }
