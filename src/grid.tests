@@ -1,7 +1,7 @@
 // A slow model of a laid wall, on squared paper. It starts from the designer's stones, and looks at
 // one square at a time.
 import ./geometry { Point, Rect }
-import ./samples { Job }
+import ./samples { Job, squares_of }
 
 pub type Square = outside | opening | mortar | stone(Int)
 
@@ -72,4 +72,33 @@ pub fn Grid.is_sliver(self, patch: Patch, least: Int) -> Bool {
     (top - bottom < least and top - bottom < patch.stone.height())
       or (width < least and width < patch.stone.width())
   })
+}
+
+// A piece as a cutting list has to describe it.
+pub data Described {
+  squares: List<(Int, Int)>,  // From its own bottom left, sorted.
+  cut_from: (Int, Int)?,      // Its stone's width and height, unless it's whole.
+  is_sliver: Bool,
+}
+
+// How many pieces there are of each kind.
+pub fn Grid.piece_counts(self, sliver: Int) -> Map<Described, Int> {
+  var counts = Map<Described, Int>()
+  for patch in @patches() {
+    left = patch.squares.map(square => square.0).sorted()[0]
+    bottom = patch.squares.map(square => square.1).sorted()[0]
+    counts.increment(Described {
+      squares: patch.squares.map(((x, y)) => (x - left, y - bottom)).sorted(),
+      cut_from: if patch.is_cut() { (patch.stone.width(), patch.stone.height()) } else { none },
+      is_sliver: @is_sliver(patch, sliver),
+    })
+  }
+
+  counts
+}
+
+// The squares of an outline that its notches leave, sorted.
+pub fn uncut_squares(width: Int, height: Int, notches: [Rect]) -> List<(Int, Int)> {
+  squares_of(Rect(0, 0, width, height))
+    .filter(((x, y)) => not notches.any(notch => notch.overlaps(Rect(x, y, 1, 1))))
 }

@@ -2,7 +2,7 @@
 // from end to end: they write a generated job's files, run the command, and read what it prints.
 import server/scenarios { CommandResult }
 import ./command { run_on }
-import ./grid { Grid }
+import ./grid { Described, Grid, uncut_squares }
 import ./inputs { pattern_text, wall_text }
 import ./order { Percent }
 import ./samples { Job }
@@ -23,46 +23,25 @@ fn numbers_in(line: Str) -> List<Int> {
   line.replace(",", "").replace(";", "").replace(":", "").words().filter_map(word => word.to_int())
 }
 
-// A piece's squares from its own bottom left, the size of its stone if it's cut, and whether it's a
-// sliver.
-type Described = (List<(Int, Int)>, List<Int>, Bool)
-
-// The squares of an outline that are left by the notches in a row's notes.
-fn uncut_squares(width: Int, height: Int, row: Str) -> List<(Int, Int)> {
+fn notches_in(row: Str) -> List<Rect> {
   parts = row.split_text("notch").map(part => numbers_in(part))
-  notches = parts[1..].map(notch => Rect(notch[2], notch[3], notch[0], notch[1]))
-  var squares = List<(Int, Int)>()
-  for x in 0..width {
-    for y in 0..height {
-      if not notches.any(notch => notch.overlaps(Rect(x, y, 1, 1))) { squares.push((x, y)) }
-    }
-  }
-
-  squares
+  parts[1..].map(notch => Rect(notch[2], notch[3], notch[0], notch[1]))
 }
 
 // What the yard would cut, if it followed the rows of the printed list.
 fn printed_pieces(rows: [Str]) -> Map<Described, Int> {
   var pieces = Map<Described, Int>()
   for row in rows {
-    parts = row.split_text("notch").map(part => numbers_in(part))
-    (count, width, height) = (parts[0][0], parts[0][1], parts[0][2])
-    piece: Described = (uncut_squares(width, height, row), parts[0][3..], row.contains("SLIVER"))
-    expect not pieces.has(piece) and row.contains("whole") == piece.1.is_empty()
-    pieces[piece] = count
-  }
+    (numbers, is_whole) = (numbers_in(row.cut_text("notch").0), row.contains("whole"))
+    expect numbers.size == if is_whole { 3 } else { 5 }
+    piece = Described {
+      squares: uncut_squares(numbers[1], numbers[2], notches_in(row)),
+      cut_from: if is_whole { none } else { (numbers[3], numbers[4]) },
+      is_sliver: row.contains("SLIVER"),
+    }
 
-  pieces
-}
-
-fn model_pieces(model: Grid, sliver: Int) -> Map<Described, Int> {
-  var pieces = Map<Described, Int>()
-  for patch in model.patches() {
-    left = patch.squares.map(square => square.0).sorted()[0]
-    bottom = patch.squares.map(square => square.1).sorted()[0]
-    stone: List<Int> = if patch.is_cut() { [patch.stone.width(), patch.stone.height()] } else { [] }
-    squares = patch.squares.map(((x, y)) => (x - left, y - bottom)).sorted()
-    pieces.increment((squares, stone, model.is_sliver(patch, sliver)))
+    expect not pieces.has(piece)
+    pieces[piece] = numbers[0]
   }
 
   pieces
@@ -80,7 +59,7 @@ test "the printed report is the model's wall" (seed: u32) with scenarios {
   slivers = patches.count(patch => model.is_sliver(patch, limits.sliver))
   expect numbers_in(summary[0])[2] == job.drawing.stones.size
   expect numbers_in(summary[3]) == [patches.size, patches.size - cut, cut, slivers]
-  expect printed_pieces(list[2..]) == model_pieces(model, limits.sliver)
+  expect printed_pieces(list[2..]) == model.piece_counts(limits.sliver)
   expect totals[1..].flat_map(row => numbers_in(row)) == [
     model.squares.count(square => square is :stone(_)),
     model.squares.count(square => square is :mortar),
@@ -138,7 +117,8 @@ fn planned_piece(row: Str, has_trim: Bool) -> Planned {
   first = numbers_in(row)
   place = if has_trim { 7 } else { 5 }
   (left, bottom) = (first[place], first[place + 1])
-  squares = uncut_squares(first[3], first[4], row).map(((x, y)) => (left + x, bottom + y))
+  squares =
+    uncut_squares(first[3], first[4], notches_in(row)).map(((x, y)) => (left + x, bottom + y))
   (first[..3] + first[5..place], squares, notes_in(row))
 }
 
