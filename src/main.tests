@@ -1,7 +1,7 @@
 // These tests run the real main on a simulated machine.
 import server/scenarios { run_command, start_command }
 import ./command { printed, refusal, run_on, with_files }
-import ./inputs { split_bond }
+import ./inputs { split_bond, wall_of }
 
 const stacked = split_bond.replace("shift right 150", "")
 
@@ -77,6 +77,93 @@ test "bad joints are listed after the cutting list, and the exit code is 1" with
   expect run_on(stacked, lenient, "--offset 20 0").exit_code == 1
   strict = shed.replace("longest-joint 200", "longest-joint 159")
   expect run_on(split_bond, strict, "--offset 0 0").exit_code == 1
+}
+
+test "a stone that's drawn in all four corners is laid whole, from a negative offset"
+    with scenarios {
+  pattern = """
+    units mm
+    panel 300 150
+    mortar 10
+    piece 0 0 190 40
+    piece 200 0 100 40
+    piece 0 50 190 100
+    piece 200 50 100 100
+    """
+  expected = """
+    Pattern  300 x 150 mm, 1 stone drawn as 4 pieces
+    Wall     590 x 590 mm, 0 openings
+    Offset   -100, -100 (as given)
+    Stones   8: 8 whole and 0 cut, with 0 slivers
+
+    Cutting list (mm)
+    Count  Width  Height  Cut from  Notes
+        8    290     140  whole
+
+    Area (square mm)
+    Stone     324800
+    Mortar     23300
+    Openings       0
+    Wall      348100
+
+    Vertical joints longer than 450 mm: 1
+    Length  Foot on the wall  In the panel
+    590     290, 0            190, 50
+
+    Places where four corners meet: 3
+    On the wall  In the panel
+    290, 140     190, 40
+    290, 290     190, 40
+    290, 440     190, 40
+
+    """
+  expect run_on(pattern, wall_of(590, 590), "--offset -100 -100") == printed(expected, exit_code: 1)
+}
+
+test "a stone that's longer than its panel is cut as one stone" with scenarios {
+  pattern = """
+    units cm
+    panel 20 10
+    shift up 5
+    mortar 1
+    piece 0 0 20 4
+    piece 0 5 19 4
+    """
+  wall = """
+    units cm
+    wall 62 14
+    sliver 4
+    longest-joint 10
+    door 25 0 8 9
+    """
+  expected = """
+    Pattern  20 x 10 cm, 1 stone drawn as 2 pieces
+    Wall     62 x 14 cm, 1 opening
+    Offset   6, 0 (leaves the fewest slivers)
+    Stones   8: 0 whole and 8 cut, with 0 slivers
+
+    Cutting list (cm)
+    Count  Width  Height  Cut from  Notes
+        1     33       4  39 x 4
+        2     28       4  39 x 4
+        1     25       4  39 x 4
+        1     20       4  39 x 4
+        1     13       4  39 x 4
+        1     11       4  39 x 4
+        1      8       4  39 x 4
+
+    Area (square cm)
+    Stone     664
+    Mortar    132
+    Openings   72
+    Wall      868
+
+    Vertical joints longer than 10 cm: none
+
+    Places where four corners meet: none
+
+    """
+  expect run_on(pattern, wall) == printed(expected)
 }
 
 test "fractions of a unit stay exact, even on the largest wall" with scenarios {

@@ -83,7 +83,12 @@ test "any other fault is reported before a thin joint" with scenarios {
     expect run_on(thin, wall, options) == run_on(running_bond, wall, options)
   }
 
-  expect run_on(thin, wall_of(890_000, 290_000)).stderr.contains("the limit is 10,000,000")
+  expect run_on(thin, wall_of(890, 290, ["door 100 0 200 200", "window 250 100 200 100"]))
+    == refusal("w:6: this window overlaps the opening on line 5")
+  expect run_on(thin, wall_of(890_000, 290_000)) == refusal(
+    "w: this wall could take 11,484,225 stones, and the limit is 10,000,000; "
+      + "are both files measured in mm?"
+  )
 }
 
 // A good drawing, enlarged so that there's room for thin joints, after up to three slips. Each

@@ -422,3 +422,79 @@ test "the note gives the trim that the piece really gets" with scenarios {
     """
   expect run_on(running_bond, wall, "--offset 5 0 --order 5 --trim 10") == printed(expected)
 }
+
+test "a piece with every kind of note has them in order" with scenarios {
+  wall = wall_of(285, 140, ["door 20 0 60 60", "window 200 80 85 60"])
+  expected = """
+    Pattern  300 x 150 mm, 1 stone drawn as 1 piece
+    Wall     285 x 140 mm, 2 openings
+    Offset   5, 0 (as given)
+    Stones   1: 0 whole and 1 cut, with 1 sliver
+
+    Cutting list (mm)
+    Count  Width  Height  Cut from   Notes
+        1    285     140  290 x 140  SLIVER; notch 60 x 60 at 20, 0; notch 85 x 60 at 200, 80
+
+    Area (square mm)
+    Stone     31200
+    Mortar        0
+    Openings   8700
+    Wall      39900
+
+    Vertical joints longer than 450 mm: none
+
+    Places where four corners meet: none
+
+    Order (mm, kerf 5, trim 10, spare 0%)
+    Width  Height  Whole  To cut  Spare  Total
+      290     140      0       1      0      1
+
+    Stone ordered (square mm)
+    Laid     31200
+    Waste     9400
+    Spare        0
+    Ordered  40600
+
+    Sawing plan (mm)
+    Stone  Size       Piece      Saw to     On the wall  Notes
+        1  290 x 140  285 x 140  290 x 140  0, 0         SLIVER; SHORT TRIM; notch 60 x 60 at 20, 0; notch 85 x 60 at 200, 80; trim 5 at left
+
+    """
+  expect run_on(running_bond, wall, "--offset 5 0 --order 5 --trim 10") == printed(expected)
+}
+
+test "a wall that's all door has the trim in its heading, and no plan" with scenarios {
+  wall = wall_of(890, 290, ["door 0 0 890 290"])
+  expected = """
+    Pattern  300 x 150 mm, 1 stone drawn as 1 piece
+    Wall     890 x 290 mm, 1 opening
+    Offset   0, 0 (as given)
+    Stones   0: 0 whole and 0 cut, with 0 slivers
+
+    Cutting list (mm)
+    Count  Width  Height  Cut from  Notes
+
+    Area (square mm)
+    Stone          0
+    Mortar         0
+    Openings  258100
+    Wall      258100
+
+    Vertical joints longer than 450 mm: none
+
+    Places where four corners meet: none
+
+    Order (mm, kerf 5, trim 10, spare 0%)
+    Width  Height  Whole  To cut  Spare  Total
+
+    Stone ordered (square mm)
+    Laid     0
+    Waste    0
+    Spare    0
+    Ordered  0
+
+    Sawing plan: none
+
+    """
+  expect run_on(running_bond, wall, "--offset 0 0 --order 5 --trim 10") == printed(expected)
+}
