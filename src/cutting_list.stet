@@ -1,12 +1,12 @@
 // Counts the pieces that are alike.
-import ./geometry { Point, Rect, Spot, covers, holds, is_outline, is_size_of, layers }
+import ./geometry { Dimensions, Point, Rect, Spot, covers, holds, is_outline, is_size_of, layers }
 import ./piece { Piece, is_thin_cut }
 
-// What the yard needs to know of a piece. Each rectangle is measured from the piece's bottom left.
+// What the yard needs to know of a piece.
 pub data Shape {
-  outline: Rect,
-  notches: List<Rect>,
-  cut_from: Rect?,  // The size of the pattern's stone, unless the piece is all of it.
+  size: Dimensions,       // That of its outline.
+  notches: List<Rect>,    // Measured from its bottom left.
+  cut_from: Dimensions?,  // The size of the pattern's stone, unless the piece is all of it.
   is_sliver: Bool,
 }
 
@@ -17,7 +17,7 @@ pub spec fn describes(shape: Shape, piece: Piece, sliver: Int) -> Bool {
   opaque
   (any outline: Rect {
     is_outline(outline, piece.parts)
-      and is_size_of(shape.outline, outline)
+      and is_size_of(shape.size, outline)
       and leaves(shape.notches, outline, piece.parts)
   })
     and (if shape.cut_from is some(size) {
@@ -77,20 +77,16 @@ pub fn shape_of(piece: Piece, sliver: Int) -> Shape {
   outline = piece.outline()
   to_origin = Point { x: -outline.left, y: -outline.bottom }
   Shape {
-    outline: outline.moved(to_origin),
+    size: outline.size(),
     notches: piece.notches().map(notch => notch.moved(to_origin)),
-    cut_from: if piece.is_whole() {
-      none
-    } else {
-      Rect(0, 0, piece.stone.width(), piece.stone.height())
-    },
+    cut_from: if piece.is_whole() { none } else { piece.stone.size() },
     is_sliver: piece.is_sliver(sliver),
   }
 }
 
 fn Shape.order(self) -> (Bool, Int, Int, Int, Int, Int) {
-  stone = @cut_from else @outline
-  (@cut_from is not none, -@outline.top, -@outline.right, @notches.size, -stone.top, -stone.right)
+  stone = @cut_from else @size
+  (@cut_from is not none, -@size.height, -@size.width, @notches.size, -stone.height, -stone.width)
 }
 
-pub fn Shape.area(self) -> Int { @outline.area() - @notches.sum(notch => notch.area()) }
+pub fn Shape.area(self) -> Int { @size.area() - @notches.sum(notch => notch.area()) }

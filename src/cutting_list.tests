@@ -4,8 +4,8 @@ import ./samples
 
 fn describe(shape: Shape) -> Described {
   Described {
-    squares: uncut_squares(shape.outline.right, shape.outline.top, shape.notches),
-    cut_from: shape.cut_from.map(stone => (stone.right, stone.top)),
+    squares: uncut_squares(shape.size.width, shape.size.height, shape.notches),
+    cut_from: shape.cut_from.map(stone => (stone.width, stone.height)),
     is_sliver: shape.is_sliver,
   }
 }

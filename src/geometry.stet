@@ -1,6 +1,12 @@
-// Points and upright rectangles. x runs to the right, and y runs upward.
+// Points, sizes and upright rectangles. x runs to the right, and y runs upward.
 
 pub data Point { x: Int, y: Int }
+
+// A width and a height, with no place. Stet's own `Size` is a count.
+pub data Dimensions { width: Int, height: Int } where width > 0 and height > 0
+
+pub fn Dimensions.new(width: Int, height: Int) -> Dimensions { Dimensions { width, height } }
+pub fn Dimensions.area(self) -> Int { @width * @height }
 
 // Covers the points with left <= x < right and bottom <= y < top, so it's never empty, and two
 // rectangles that only touch have no point in common.
@@ -16,9 +22,7 @@ pub fn Rect.origin(self) -> Point { Point { x: @left, y: @bottom } }
 pub fn Rect.width(self) -> Int { @right - @left }
 pub fn Rect.height(self) -> Int { @top - @bottom }
 pub fn Rect.area(self) -> Int { @width() * @height() }
-
-// The same rectangle with its bottom left corner at 0, 0, so that those of one size are equal.
-pub fn Rect.size(self) -> Rect { Rect(0, 0, @width(), @height()) }
+pub fn Rect.size(self) -> Dimensions { Dimensions(@width(), @height()) }
 
 pub fn Rect.moved(self, by: Point) -> Rect {
   Rect { left: @left + by.x, bottom: @bottom + by.y, right: @right + by.x, top: @top + by.y }
@@ -113,8 +117,8 @@ pub spec fn is_moved(rect: Rect, by: Spot, to: Rect) -> Bool {
 pub spec fn wide(rect: Rect) -> Int { rect.right - rect.left }
 pub spec fn tall(rect: Rect) -> Int { rect.top - rect.bottom }
 
-pub spec fn is_size_of(size: Rect, rect: Rect) -> Bool {
-  size.left == 0 and size.bottom == 0 and size.right == wide(rect) and size.top == tall(rect)
+pub spec fn is_size_of(size: Dimensions, rect: Rect) -> Bool {
+  size.width == wide(rect) and size.height == tall(rect)
 }
 
 pub spec fn covers(rect: Rect, point: Point) -> Bool {

@@ -1,6 +1,6 @@
 // Lengths as people write them. Everywhere else a length is a whole number of thousandths of the
 // drawing's unit, and an area is a whole number of millionths, so nothing is ever rounded.
-import ./geometry { Point, Rect }
+import ./geometry { Dimensions, Point }
 
 type Thousandths = Decimal(3)
 
@@ -19,7 +19,7 @@ pub fn read(word: Str) -> Int? {
 
 pub fn text(length: Int) -> Text { Thousandths.units(length).text().without_trailing_zeros() }
 pub fn point_text(point: Point) -> Text { "{text(point.x)}, {text(point.y)}" }
-pub fn size_text(rect: Rect) -> Text { "{text(rect.width())} x {text(rect.height())}" }
+pub fn size_text(size: Dimensions) -> Text { "{text(size.width)} x {text(size.height)}" }
 
 // An order's area can be too large for a Decimal.
 pub fn area_text(area: i128) -> Text {

@@ -6,7 +6,7 @@
 // sweep finds the cheapest point. The answer is the one that trying them all would give.
 import ./cheapest { Cost, Zone, cheapest_point }
 import ./gaps { upright_strips }
-import ./geometry { Point, Rect }
+import ./geometry { Dimensions, Point, Rect }
 import ./layout { stone_limit }
 import ./length
 import ./pattern { Pattern }
@@ -20,8 +20,8 @@ pub fn best_offset(pattern: Pattern, wall: Wall) -> Point {
   step = step_of(pattern, wall)
   panel = pattern.repeat.panel()
   var folded = List<Zone>()
-  for (width, height), stones in pattern.stones.group_by(stone => (stone.width(), stone.height())) {
-    for zone in Slider { width, height, step }.zones(wall) {
+  for size, stones in pattern.stones.group_by(stone => stone.size()) {
+    for zone in Slider { size, step }.zones(wall) {
       for stone in stones {
         area = zone.area.moved(stone.origin())
         for move in pattern.repeat.moves_onto(area, panel) {
@@ -50,11 +50,17 @@ fn step_of(pattern: Pattern, wall: Wall) -> Int {
 }
 
 // A stone at the pattern's origin, which slides over the wall as the offset changes by steps.
-data Slider { width: Int, height: Int, step: Int }
+data Slider { size: Dimensions, step: Int }
 
 // Returns the offsets at which the stone is cut, with what it costs there.
 fn Slider.zones(self, wall: Wall) -> List<Zone> {
-  on_wall = Rect { left: -wall.face.right, bottom: -wall.face.top, right: @width, top: @height }
+  on_wall = Rect {
+    left: -wall.face.right,
+    bottom: -wall.face.top,
+    right: @size.width,
+    top: @size.height,
+  }
+
   var cells = Map<Cost, List<Rect>>()
   @divide(on_wall, wall, edit cells)
 
@@ -74,14 +80,14 @@ fn Slider.divide(self, offsets: Rect, wall: Wall, edit cells: Map<Cost, List<Rec
   swept = Rect {
     left: -offsets.right,
     bottom: -offsets.top,
-    right: @width - offsets.left,
-    top: @height - offsets.bottom,
+    right: @size.width - offsets.left,
+    top: @size.height - offsets.bottom,
   }
 
   near = wall.near(swept)
-  xs = @turning_points(near, @width, rect => (rect.left, rect.right))
+  xs = @turning_points(near, @size.width, rect => (rect.left, rect.right))
     .filter(x => offsets.left < x < offsets.right)
-  ys = @turning_points(near, @height, rect => (rect.bottom, rect.top))
+  ys = @turning_points(near, @size.height, rect => (rect.bottom, rect.top))
     .filter(y => offsets.bottom < y < offsets.top)
 
   if xs.size > ys.size {
@@ -93,7 +99,7 @@ fn Slider.divide(self, offsets: Rect, wall: Wall, edit cells: Map<Cost, List<Rec
     @divide(Rect { ..offsets, top: middle }, near, edit cells)
     @divide(Rect { ..offsets, bottom: middle }, near, edit cells)
   } else {
-    pieces = near.cut(Rect(-offsets.left, -offsets.bottom, @width, @height))
+    pieces = near.cut(Rect(-offsets.left, -offsets.bottom, @size.width, @size.height))
     cost = Cost {
       slivers: pieces.count(piece => piece.is_sliver(wall.limits.sliver)),
       cuts: pieces.count(piece => not piece.is_whole()),
@@ -103,22 +109,22 @@ fn Slider.divide(self, offsets: Rect, wall: Wall, edit cells: Map<Cost, List<Rec
   }
 }
 
-// The offsets along one direction that may cost something other than the one a step before. `size`
+// The offsets along one direction that may cost something other than the one a step before. `span`
 // is the stone's in that direction, and `sides` gives a rectangle's.
-fn Slider.turning_points(self, wall: Wall, size: Int, sides: fn(Rect) -> (Int, Int)) -> List<Int> {
+fn Slider.turning_points(self, wall: Wall, span: Int, sides: fn(Rect) -> (Int, Int)) -> List<Int> {
   // Going that way, the masonry starts at the wall's near side and after each opening.
   (wall_start, wall_end) = sides(wall.face)
   starts = wall.openings.map(opening => sides(opening).1) + [wall_start]
   ends = wall.openings.map(opening => sides(opening).0) + [wall_end]
 
   // An edge is `offset + edge` deep in the stone. It begins to cut one step in, and stops at
-  // `size`. In between, what's kept before an end stops being thin, and what's kept after a start
+  // `span`. In between, what's kept before an end stops being thin, and what's kept after a start
   // turns thin.
-  thin = min(wall.limits.sliver, size)
+  thin = min(wall.limits.sliver, span)
   var points = List<Int>()
-  for edge in ends { points.extend([@step - edge, thin - edge, size - edge]) }
+  for edge in ends { points.extend([@step - edge, thin - edge, span - edge]) }
   for edge in starts {
-    points.extend([@step - edge, size - thin + @step - edge, size - edge])
+    points.extend([@step - edge, span - thin + @step - edge, span - edge])
   }
 
   points.sort()

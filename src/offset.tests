@@ -110,7 +110,7 @@ test "a stone's zones lie on whole steps, and give its cost at every offset" (
   step = place?.step else 1
   job = samples.job(seed).scaled(step)
   (stone, built) = (job.drawing.stones[0], job.wall)
-  zones = Slider { width: stone.width(), height: stone.height(), step }.zones(built)
+  zones = Slider { size: stone.size(), step }.zones(built)
   for zone in zones {
     Rect { left, bottom, right, top } = zone.area
     expect [left, bottom, right, top].all(side => side % step == 0)

@@ -1,6 +1,6 @@
 // Works out how many stones of each size the yard has to send.
 import ./cutting_list { Item }
-import ./geometry { Rect }
+import ./geometry { Dimensions }
 import ./sawing { Cut, SawnStone, is_sawable, sawing_plan, saws_all }
 
 pub type Percent = Int where 0 <= it <= 100
@@ -18,7 +18,7 @@ pub fn Order.new(
   take cuts: List<Cut>,
   items: [Item],
   laid: Int,
-  sizes: [Rect],
+  sizes: [Dimensions],
   terms: Terms,
 ) -> Order {
   proved require every cut in cuts { is_sawable(cut, sizes) }
@@ -32,17 +32,17 @@ pub fn Order.new(
   Order { terms, lines, areas, plan }
 }
 
-pub data Line { size: Rect, whole: Int = 0, to_cut: Int = 0, spare: Int = 0 }
+pub data Line { size: Dimensions, whole: Int = 0, to_cut: Int = 0, spare: Int = 0 }
 
 pub fn Line.total(self) -> Int { @whole + @to_cut + @spare }
 
-spec fn whole_stones(items: [Item], size: Rect) -> Int {
+spec fn whole_stones(items: [Item], size: Dimensions) -> Int {
   items.sum(item => {
-    if item.shape.cut_from is none and item.shape.outline == size { item.count } else { 0 }
+    if item.shape.cut_from is none and item.shape.size == size { item.count } else { 0 }
   })
 }
 
-spec fn stones_to_cut(plan: [SawnStone], size: Rect) -> Int {
+spec fn stones_to_cut(plan: [SawnStone], size: Dimensions) -> Int {
   plan.count(stone => stone.size == size)
 }
 
@@ -51,7 +51,7 @@ pub spec fn orders_all(lines: [Line], items: [Item], plan: [SawnStone]) -> Bool 
   lines.all_distinct(line => line.size)
     and (every item in items {
       if item.shape.cut_from is none {
-        any line in lines { line.size == item.shape.outline }
+        any line in lines { line.size == item.shape.size }
       }
     })
     and (every stone in plan {
@@ -72,19 +72,19 @@ fn order_lines(items: [Item], plan: [SawnStone], spare: Percent) -> List<Line> {
   claim orders_all(result, items, plan)
   claim every line in result { has_spares(line, spare) }
 
-  var by_size = Map<Rect, Line>()
+  var by_size = Map<Dimensions, Line>()
   for at, item in items {
     invariant every done in items[..at] {
-      if done.shape.cut_from is none { by_size.has(done.shape.outline) }
+      if done.shape.cut_from is none { by_size.has(done.shape.size) }
     }
 
-    invariant every size: Rect {
+    invariant every size: Dimensions {
       (by_size.get(size)?.whole else 0) == whole_stones(items[..at], size)
     }
 
     invariant every size, line in by_size { line.size == size and line.to_cut == 0 }
 
-    size = item.shape.outline
+    size = item.shape.size
     if item.shape.cut_from is none {
       by_size.get_or_insert(size, Line { size }).whole += item.count
     }
@@ -92,11 +92,11 @@ fn order_lines(items: [Item], plan: [SawnStone], spare: Percent) -> List<Line> {
 
   for at, stone in plan {
     invariant every item in items {
-      if item.shape.cut_from is none { by_size.has(item.shape.outline) }
+      if item.shape.cut_from is none { by_size.has(item.shape.size) }
     }
 
     invariant every done in plan[..at] { by_size.has(done.size) }
-    invariant every size: Rect {
+    invariant every size: Dimensions {
       (by_size.get(size)?.whole else 0) == whole_stones(items, size)
         and (by_size.get(size)?.to_cut else 0) == stones_to_cut(plan[..at], size)
     }
@@ -108,7 +108,7 @@ fn order_lines(items: [Item], plan: [SawnStone], spare: Percent) -> List<Line> {
 
   by_size
     .map((_, line) => Line { ..line, spare: ((line.whole + line.to_cut) * spare).ceil_div(100) })
-    .sorted_by(line => (-line.size.top, -line.size.right))
+    .sorted_by(line => (-line.size.height, -line.size.width))
 }
 
 // Each piece may take a whole stone, so these can be far more than a wall's area, or an Int.

@@ -19,8 +19,8 @@ test "the order and its areas are the model's" (
   plan = sawing_plan(cuts_of(pieces, sliver, pattern.sizes(), trim), pattern.sizes(), kerf)
   lines = order_lines(cutting_list(pieces, sliver), plan, percent)
   rows: List<List<Int>> = lines.map(line => [
-    line.size.width(),
-    line.size.height(),
+    line.size.width,
+    line.size.height,
     line.whole,
     line.to_cut,
     line.spare,
@@ -36,8 +36,8 @@ test "the order and its areas are the model's" (
 
 // Measures an order for a whole stone of 9 by 9 and a piece of 4 by 9, after a slip in making it.
 fn measure_after(slip: fn(edit List<SawnStone>, edit List<Line>)) -> OrderAreas {
-  size = Rect(0, 0, 9, 9)
-  shape = Shape { outline: Rect(0, 0, 4, 9), notches: [], cut_from: size, is_sliver: false }
+  size = Dimensions(9, 9)
+  shape = Shape { size: Dimensions(4, 9), notches: [], cut_from: size, is_sliver: false }
   cut = Cut {
     shape,
     place: Point { x: 10, y: 0 },

@@ -2,8 +2,8 @@
 part proofs/pattern
 
 import ./geometry {
-  Point, Rect, Spot, bounds, covers, holds, is_moved, is_size_of, layers, minus, plus, spot, tall,
-  wide,
+  Dimensions, Point, Rect, Spot, bounds, covers, holds, is_moved, is_size_of, layers, minus, plus,
+  spot, tall, wide,
 }
 import ./repeat {
   Repeat, folded, folds_by_a_repeat, folds_to, is_repeat, lands_on, only_small_repeat_is_zero,
@@ -326,7 +326,7 @@ fn find_hole(repeat: Repeat, mortar: Int, pieces: [Rect]) -> Point? {
 }
 
 // Each size of stone, once.
-pub fn Pattern.sizes(self) -> List<Rect> {
+pub fn Pattern.sizes(self) -> List<Dimensions> {
   claim every size in result {
     any stone in @stones { is_size_of(size, stone) }
   }

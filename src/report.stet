@@ -3,7 +3,7 @@ import unicode
 import ./areas { Areas }
 import ./corners { four_corners }
 import ./cutting_list { Item, Shape, cutting_list }
-import ./geometry { Point, Rect }
+import ./geometry { Dimensions, Point, Rect }
 import ./joints { long_joints }
 import ./layout { Layout, is_within_its_stone }
 import ./length { area_text, point_text, size_text }
@@ -52,7 +52,7 @@ pub fn Report.new(
             and cut.is_short_of_trim == lacks_trim(cut, made.terms.trim else 0)
         })
         // No piece comes off the saw too narrow for its place.
-        and every cut in cuts { cut.saw_width >= cut.shape.outline.width() }
+        and every cut in cuts { cut.saw_width >= cut.shape.size.width }
     }
   }
 
@@ -113,8 +113,8 @@ fn Report.summary(self) -> Text {
   cut = @count(shape => shape.cut_from is not none)
   slivers = counted(@count(shape => shape.is_sliver), "sliver")
   """
-    Pattern  {size_text(@pattern.repeat.panel())} {@units}, {stones} drawn as {drawn}
-    Wall     {size_text(@wall.face)} {@units}, {counted(@wall.openings.size, "opening")}
+    Pattern  {size_text(@pattern.repeat.panel().size())} {@units}, {stones} drawn as {drawn}
+    Wall     {size_text(@wall.face.size())} {@units}, {counted(@wall.openings.size, "opening")}
     Offset   {point_text(@layout.offset)} ({@source.note})
     Stones   {whole + cut}: {whole} whole and {cut} cut, with {slivers}
 
@@ -131,8 +131,8 @@ fn Report.cutting_table(self) -> Text {
     shape = item.shape
     rows.push([
       "{item.count}",
-      length.text(shape.outline.width()),
-      length.text(shape.outline.height()),
+      length.text(shape.size.width),
+      length.text(shape.size.height),
       shape.cut_from.map(stone => size_text(stone)) else "whole",
       notes_on(shape).join("; "),
     ])
@@ -142,7 +142,8 @@ fn Report.cutting_table(self) -> Text {
 }
 
 fn notes_on(shape: Shape) -> List<Text> {
-  var notes = shape.notches.map(notch => "notch {size_text(notch)} at {point_text(notch.origin())}")
+  var notes =
+    shape.notches.map(notch => "notch {size_text(notch.size())} at {point_text(notch.origin())}")
   if shape.is_sliver { notes.insert(0, "SLIVER") }
   notes
 }
@@ -154,7 +155,7 @@ fn sawing_notes_on(cut: Cut) -> List<Text> {
   }
 
   // Notches are measured on the finished piece, so the sawyer has to know where that starts.
-  extra = cut.saw_width - cut.shape.outline.width()
+  extra = cut.saw_width - cut.shape.size.width
   if extra > 0 and not cut.shape.notches.is_empty() {
     notes.push("trim {length.text(extra)} at {cut.trim_end.name}")
   }
@@ -197,8 +198,8 @@ fn Report.order_table(self, ordered: Order) -> Text {
   var rows: List<List<Text>> = [["Width", "Height", "Whole", "To cut", "Spare", "Total"]]
   for line in ordered.lines {
     rows.push([
-      length.text(line.size.width()),
-      length.text(line.size.height()),
+      length.text(line.size.width),
+      length.text(line.size.height),
       "{line.whole}",
       "{line.to_cut}",
       "{line.spare}",
@@ -232,12 +233,12 @@ fn Report.sawing_table(self, plan: [SawnStone], has_trim: Bool) -> Text {
       var row: List<Text> = [
         "{index + 1}",
         size_text(stone.size),
-        size_text(cut.shape.outline),
+        size_text(cut.shape.size),
         point_text(cut.place),
         sawing_notes_on(cut).join("; "),
       ]
       if has_trim {
-        row.insert(3, size_text(Rect(0, 0, cut.saw_width, cut.shape.outline.height())))
+        row.insert(3, size_text(Dimensions(cut.saw_width, cut.shape.size.height)))
       }
 
       rows.push(row)

@@ -1,6 +1,6 @@
 // Plans which stones the cut pieces are sawn from, so that offcuts are used.
 import ./cutting_list { Shape, describes, shape_of }
-import ./geometry { Point, Rect, is_outline, tall, wide }
+import ./geometry { Dimensions, Point, Rect, is_outline }
 import ./piece { Piece }
 import ./rooms { Rooms }
 
@@ -15,7 +15,7 @@ pub data Cut {
 }
 
 // A stone to saw. Its pieces lie side by side in one row, and none is turned.
-pub data SawnStone { size: Rect, cuts: List<Cut> }
+pub data SawnStone { size: Dimensions, cuts: List<Cut> }
 
 // Whether a mason who cuts this shape, and sets it in this place, gets this piece of the wall.
 spec fn makes(cut: Cut, piece: Piece, sliver: Int) -> Bool {
@@ -37,15 +37,15 @@ pub spec fn are_cuts_of(cuts: [Cut], pieces: [Piece], sliver: Int) -> Bool {
 }
 
 // One of the sizes is this wide or wider, and is tall enough for the piece.
-spec fn has_stone_for(shape: Shape, width: Int, sizes: [Rect]) -> Bool {
-  any size in sizes { width <= wide(size) and tall(shape.outline) <= tall(size) }
+spec fn has_stone_for(shape: Shape, width: Int, sizes: [Dimensions]) -> Bool {
+  any size in sizes { width <= size.width and shape.size.height <= size.height }
 }
 
 // A piece that's narrower than its stone is sawn wider by the trim, and any other isn't. It only
 // gets less if no size could give it more.
-pub spec fn has_its_trim(shape: Shape, saw_width: Int, sizes: [Rect], trim: Int) -> Bool {
-  extra = saw_width - wide(shape.outline)
-  if shape.cut_from is some(stone) and wide(shape.outline) < wide(stone) {
+pub spec fn has_its_trim(shape: Shape, saw_width: Int, sizes: [Dimensions], trim: Int) -> Bool {
+  extra = saw_width - shape.size.width
+  if shape.cut_from is some(stone) and shape.size.width < stone.width {
     extra == trim or (extra < trim and not has_stone_for(shape, saw_width + 1, sizes))
   } else {
     extra == 0
@@ -55,11 +55,11 @@ pub spec fn has_its_trim(shape: Shape, saw_width: Int, sizes: [Rect], trim: Int)
 // Whether the piece is due the trim, and is sawn with less than all of it.
 pub spec fn lacks_trim(cut: Cut, trim: Int) -> Bool {
   cut.shape.cut_from is some(stone)
-    and wide(cut.shape.outline) < wide(stone)
-    and cut.saw_width - wide(cut.shape.outline) < trim
+    and cut.shape.size.width < stone.width
+    and cut.saw_width - cut.shape.size.width < trim
 }
 
-pub fn cuts_of(pieces: [Piece], sliver: Int, sizes: [Rect], trim: Int) -> List<Cut> {
+pub fn cuts_of(pieces: [Piece], sliver: Int, sizes: [Dimensions], trim: Int) -> List<Cut> {
   require trim >= 0
   claim are_cuts_of(result, pieces, sliver)
   claim every cut in result {
@@ -86,55 +86,55 @@ pub fn cuts_of(pieces: [Piece], sliver: Int, sizes: [Rect], trim: Int) -> List<C
 // Only a piece that's narrower than its stone is due the trim.
 fn wanted_width(shape: Shape, trim: Int) -> Int {
   stone = shape.cut_from else panic("a cut piece is cut from a stone")
-  shape.outline.width() + if shape.outline.width() < stone.width() { trim } else { 0 }
+  shape.size.width + if shape.size.width < stone.width { trim } else { 0 }
 }
 
 // A piece gets the trim that it's due, or as much of it as any size has room for.
-fn width_to_saw(shape: Shape, sizes: [Rect], trim: Int) -> Int {
+fn width_to_saw(shape: Shape, sizes: [Dimensions], trim: Int) -> Int {
   require trim >= 0
   claim if comes_from(shape, sizes) { has_its_trim(shape, result, sizes, trim) }
   claim if comes_from(shape, sizes) {
-    wide(shape.outline) <= result and has_stone_for(shape, result, sizes)
+    shape.size.width <= result and has_stone_for(shape, result, sizes)
   }
 
   stone = shape.cut_from else panic("a cut piece is cut from a stone")
   wanted = wanted_width(shape, trim)
-  var widest = stone.width()
+  var widest = stone.width
   for size in sizes {
     if widest >= wanted { break }
-    if size.height() >= shape.outline.height() { widest = max(widest, size.width()) }
+    if size.height >= shape.size.height { widest = max(widest, size.width) }
   }
 
   min(wanted, widest)
 }
 
-spec fn area_of(rect: Rect) -> Int { wide(rect) * tall(rect) }
+spec fn area_of(size: Dimensions) -> Int { size.width * size.height }
 
 // The widths that the pieces are sawn to, with one kerf between each two neighbours.
 spec fn row_width(cuts: [Cut], kerf: Int) -> Int {
   cuts.sum(cut => cut.saw_width) + kerf * (cuts.size - 1)
 }
 
-spec fn holds_row(size: Rect, cuts: [Cut], kerf: Int) -> Bool {
-  (every cut in cuts { tall(cut.shape.outline) <= tall(size) })
-    and row_width(cuts, kerf) <= wide(size)
+spec fn holds_row(size: Dimensions, cuts: [Cut], kerf: Int) -> Bool {
+  (every cut in cuts { cut.shape.size.height <= size.height })
+    and row_width(cuts, kerf) <= size.width
 }
 
 spec fn fits_its_stone(shape: Shape) -> Bool {
   shape.cut_from is some(size)
-    and wide(shape.outline) <= wide(size)
-    and tall(shape.outline) <= tall(size)
+    and shape.size.width <= size.width
+    and shape.size.height <= size.height
 }
 
 // The stone that the cutting list names is large enough for the piece, and is one of the sizes.
-spec fn comes_from(shape: Shape, sizes: [Rect]) -> Bool {
+spec fn comes_from(shape: Shape, sizes: [Dimensions]) -> Bool {
   fits_its_stone(shape) and shape.cut_from is some(size) and sizes.has(size)
 }
 
 // The piece is sawn wide enough for its place, but not too wide for every size.
-pub spec fn is_sawable(cut: Cut, sizes: [Rect]) -> Bool {
+pub spec fn is_sawable(cut: Cut, sizes: [Dimensions]) -> Bool {
   comes_from(cut.shape, sizes)
-    and wide(cut.shape.outline) <= cut.saw_width
+    and cut.shape.size.width <= cut.saw_width
     and has_stone_for(cut.shape, cut.saw_width, sizes)
 }
 
@@ -143,18 +143,18 @@ spec fn times_planned(plan: [SawnStone], cut: Cut) -> Int {
 }
 
 // Each piece is in the plan exactly once, on a stone of one of the sizes that holds its pieces.
-pub spec fn saws_all(plan: [SawnStone], cuts: [Cut], sizes: [Rect], kerf: Int) -> Bool {
+pub spec fn saws_all(plan: [SawnStone], cuts: [Cut], sizes: [Dimensions], kerf: Int) -> Bool {
   (every cut: Cut { times_planned(plan, cut) == cuts.count_of(cut) }) and every stone in plan {
     stone.cuts.size > 0 and sizes.has(stone.size) and holds_row(stone.size, stone.cuts, kerf)
   }
 }
 
 // No other size that holds the pieces has less area, or as much and is narrower.
-spec fn is_smallest(chosen: Rect, sizes: [Rect], cuts: [Cut], kerf: Int) -> Bool {
+spec fn is_smallest(chosen: Dimensions, sizes: [Dimensions], cuts: [Cut], kerf: Int) -> Bool {
   every size in sizes {
     if holds_row(size, cuts, kerf) {
       area_of(chosen) < area_of(size)
-        or (area_of(chosen) == area_of(size) and wide(chosen) <= wide(size))
+        or (area_of(chosen) == area_of(size) and chosen.width <= size.width)
     }
   }
 }
@@ -162,13 +162,13 @@ spec fn is_smallest(chosen: Rect, sizes: [Rect], cuts: [Cut], kerf: Int) -> Bool
 spec fn is_tallest_first(cuts: [Cut]) -> Bool {
   every later in 0..cuts.size {
     every earlier in 0..later {
-      tall(cuts[earlier].shape.outline) >= tall(cuts[later].shape.outline)
+      cuts[earlier].shape.size.height >= cuts[later].shape.size.height
     }
   }
 }
 
 // Puts each piece on a stone of one of the sizes. The stones are in the order they were started.
-pub fn sawing_plan(take cuts: List<Cut>, sizes: [Rect], kerf: Int) -> List<SawnStone> {
+pub fn sawing_plan(take cuts: List<Cut>, sizes: [Dimensions], kerf: Int) -> List<SawnStone> {
   proved require every cut in cuts { is_sawable(cut, sizes) }
   claim saws_all(result, old cuts, sizes, kerf)
   claim every stone in result { is_smallest(stone.size, sizes, stone.cuts, kerf) }
@@ -179,12 +179,12 @@ pub fn sawing_plan(take cuts: List<Cut>, sizes: [Rect], kerf: Int) -> List<SawnS
       or (stone.cuts[0].shape.cut_from is some(alone) and area_of(stone.size) <= area_of(alone))
   }
 
-  cuts.sort_by(cut => (-cut.shape.outline.height(), -cut.saw_width, cut.place.y, cut.place.x))
+  cuts.sort_by(cut => (-cut.shape.size.height, -cut.saw_width, cut.place.y, cut.place.x))
 
   var stones = first_fit(cuts, kerf)
   spec started = stones
 
-  smallest_first = sizes.sorted_by(size => (size.area(), size.width()))
+  smallest_first = sizes.sorted_by(size => (size.area(), size.width))
   for at in 0..stones.size {
     invariant every index in 0..at {
       stones[index].cuts == started[index].cuts
@@ -201,7 +201,7 @@ pub fn sawing_plan(take cuts: List<Cut>, sizes: [Rect], kerf: Int) -> List<SawnS
 
 // The stone has just one piece, whose trim makes it wider than the size that it's cut from.
 spec fn is_outgrown(stone: SawnStone) -> Bool {
-  stone.cuts is [cut] and cut.shape.cut_from is some(named) and cut.saw_width > wide(named)
+  stone.cuts is [cut] and cut.shape.cut_from is some(named) and cut.saw_width > named.width
 }
 
 // A stone as it's started, in the size that its first piece is cut from.
@@ -222,11 +222,11 @@ fn first_fit(cuts: [Cut], kerf: Int) -> List<SawnStone> {
   var stones = List<SawnStone>(), rooms = Rooms(cuts.size)
   for at, cut in cuts {
     invariant every stone in stones {
-      every later in at..cuts.size { tall(cuts[later].shape.outline) <= tall(stone.size) }
+      every later in at..cuts.size { cuts[later].shape.size.height <= stone.size.height }
     }
 
     invariant every index, stone in stones {
-      rooms.all()[index] == wide(stone.size) - row_width(stone.cuts, kerf) - kerf
+      rooms.all()[index] == stone.size.width - row_width(stone.cuts, kerf) - kerf
     }
 
     width = cut.saw_width
@@ -235,7 +235,7 @@ fn first_fit(cuts: [Cut], kerf: Int) -> List<SawnStone> {
       rooms.set(index, rooms.get(index) - width - kerf)
     } else {
       size = cut.shape.cut_from else panic("a cut piece is cut from a stone")
-      rooms.set(stones.size, size.width() - width - kerf)
+      rooms.set(stones.size, size.width - width - kerf)
       stones.push(SawnStone { size, cuts: [cut] })
     }
   }
@@ -243,7 +243,7 @@ fn first_fit(cuts: [Cut], kerf: Int) -> List<SawnStone> {
   stones
 }
 
-fn first_to_hold(sizes: [Rect], cuts: [Cut], kerf: Int) -> Rect {
+fn first_to_hold(sizes: [Dimensions], cuts: [Cut], kerf: Int) -> Dimensions {
   proved require any size in sizes { holds_row(size, cuts, kerf) }
   claim any index, size in sizes {
     size == result
@@ -252,8 +252,8 @@ fn first_to_hold(sizes: [Rect], cuts: [Cut], kerf: Int) -> Rect {
   }
 
   width = cuts.sum(cut => cut.saw_width) + kerf * (cuts.size - 1)
-  height = cuts.map(cut => cut.shape.outline.height()).max() else panic("a stone has a piece")
-  first = sizes.find_where(size => size.width() >= width and size.height() >= height)
+  height = cuts.map(cut => cut.shape.size.height).max() else panic("a stone has a piece")
+  first = sizes.find_where(size => size.width >= width and size.height >= height)
   prove first is not none  // So the panic below can't happen, however large the trim.
   sizes[first else panic("one of the sizes holds the stone's pieces")]
 }

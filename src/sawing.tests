@@ -10,13 +10,18 @@ test "the plan is the model's" (seed: u32, kerf: Kerf, most: Trim) {
   planned = sawing_plan(cuts, pattern.sizes(), kerf).map(
     stone => (
       stone.size,
-      stone.cuts.map(cut => (cut.shape.outline.moved(cut.place), cut.saw_width)),
+      stone.cuts.map(
+        cut => (
+          Rect(cut.place.x, cut.place.y, cut.shape.size.width, cut.shape.size.height),
+          cut.saw_width,
+        )
+      ),
     )
   )
 
   expect planned == yard.saw(job, kerf, trim).map(
     sawn => (
-      Rect(0, 0, sawn.width, sawn.height),
+      Dimensions(sawn.width, sawn.height),
       sawn.patches.map(patch => (yard.outline_of(patch), yard.sawn_width(job, patch, trim))),
     )
   )
@@ -30,16 +35,16 @@ fn plan_of(
   kerf: Int,
   trim: Int = 0,
 ) -> List<(Int, Int, List<Int>)> {
-  rects = sizes.map(((width, height)) => Rect(0, 0, width, height))
+  stones = sizes.map(((width, height)) => Dimensions(width, height))
   cuts = pieces.map(((width, height)) => {
-    outline = Rect(0, 0, width, height)
-    shape = Shape { outline, notches: [], cut_from: rects[0], is_sliver: false }
-    saw_width = width_to_saw(shape, rects, trim)
+    size = Dimensions(width, height)
+    shape = Shape { size, notches: [], cut_from: stones[0], is_sliver: false }
+    saw_width = width_to_saw(shape, stones, trim)
     Cut { shape, place: Point { x: 0, y: 0 }, saw_width, trim_end: :right, is_short_of_trim: false }
   })
 
-  sawing_plan(cuts, rects, kerf)
-    .map(stone => (stone.size.width(), stone.size.height(), stone.cuts.map(cut => cut.saw_width)))
+  sawing_plan(cuts, stones, kerf)
+    .map(stone => (stone.size.width, stone.size.height, stone.cuts.map(cut => cut.saw_width)))
 }
 
 test "there's a kerf between neighbours, and none at the ends" {
