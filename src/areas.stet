@@ -1,7 +1,7 @@
 // Accounts for the wall's area.
 import ./cutting_list { Item }
-import ./geometry { Point, Rect }
-import ./layout { Layout }
+import ./geometry { Rect }
+import ./layout { Layout, wall_to_pattern }
 import ./pattern { Pattern }
 import ./wall { Wall }
 
@@ -14,10 +14,11 @@ pub fn Areas.measure(pattern: Pattern, wall: Wall, layout: Layout, items: [Item]
   claim result.stone + result.mortar + result.openings == wall.face.area()
   claim result.mortar == layout.mortar.sum(strip => strip.area())
 
+  to_pattern = wall_to_pattern(layout.offset)
   areas = Areas {
     stone: items.sum(item => item.count * item.shape.area()),
-    mortar: drawn_mortar(pattern, wall.face.moved(layout.offset))
-      - wall.openings.sum(opening => drawn_mortar(pattern, opening.moved(layout.offset))),
+    mortar: drawn_mortar(pattern, wall.face.moved(to_pattern))
+      - wall.openings.sum(opening => drawn_mortar(pattern, opening.moved(to_pattern))),
     openings: wall.openings.sum(opening => opening.area()),
   }
 
@@ -35,8 +36,8 @@ pub fn Areas.measure(pattern: Pattern, wall: Wall, layout: Layout, items: [Item]
 // How much of an area of the endless pattern is gaps between the drawn pieces.
 fn drawn_mortar(pattern: Pattern, area: Rect) -> Int {
   panel = pattern.repeat.panel()
-  pattern.repeat.moves_onto(panel, area).sum(move => {
-    view = area.moved(Point { x: -move.x, y: -move.y })
+  pattern.repeat.moves_onto(panel, area).sum(panel_corner => {
+    view = area.measured_from(panel_corner)
     shared_area(panel, view) - pattern.pieces.sum(piece => shared_area(piece, view))
   })
 }

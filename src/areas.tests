@@ -2,6 +2,7 @@ import sim
 import tasks
 import ./cutting_list { cutting_list }
 import ./gaps { upright_strips }
+import ./geometry { Point }
 import ./grid { Grid }
 import ./repeat { Repeat }
 import ./samples

@@ -1,5 +1,6 @@
 // Finds the places where four corners meet.
 import ./geometry { Point, Rect }
+import ./layout { pattern_to_wall }
 import ./pattern { Pattern }
 import ./wall { Wall }
 
@@ -12,7 +13,7 @@ pub fn four_corners(pattern: Pattern, wall: Wall, offset: Point) -> List<Point> 
   reach = 2 * pattern.mortar
   panel = pattern.repeat.panel()
   nearby = pattern.stones_on(panel.grown(reach + 1))
-  to_wall = Point { x: -offset.x, y: -offset.y }
+  to_wall = pattern_to_wall(offset)
 
   var places = List<Point>()
   for stone in nearby.filter(stone => panel.contains(top_right_tip(stone))) {
@@ -24,7 +25,7 @@ pub fn four_corners(pattern: Pattern, wall: Wall, offset: Point) -> List<Point> 
       if meetings.any(
         meeting => meeting.tips().all(tip => wall.keeps(tip.moved(to_wall).moved(move)))
       ) {
-        places.push(Point { x: laid.right + move.x, y: laid.top + move.y })
+        places.push(Point { x: laid.right, y: laid.top }.moved(move))
       }
     }
   }

@@ -75,10 +75,9 @@ pub fn shape_of(piece: Piece, sliver: Int) -> Shape {
   claim describes(result, piece, sliver)
 
   outline = piece.outline()
-  to_origin = Point { x: -outline.left, y: -outline.bottom }
   Shape {
     size: outline.size(),
-    notches: piece.notches().map(notch => notch.moved(to_origin)),
+    notches: piece.notches().map(notch => notch.measured_from(outline.origin())),
     cut_from: if piece.is_whole() { none } else { piece.stone.size() },
     is_sliver: piece.is_sliver(sliver),
   }

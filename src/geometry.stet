@@ -1,6 +1,12 @@
 // Points, sizes and upright rectangles. x runs to the right, and y runs upward.
 
+// A place, or the move that leads there from 0, 0.
 pub data Point { x: Int, y: Int }
+
+pub fn Point.moved(self, by: Point) -> Point { Point { x: @x + by.x, y: @y + by.y } }
+
+// The move that undoes this one.
+pub fn Point.reversed(self) -> Point { Point { x: -@x, y: -@y } }
 
 // A width and a height, with no place. Stet's own `Size` is a count.
 pub data Dimensions { width: Int, height: Int } where width > 0 and height > 0
@@ -27,6 +33,9 @@ pub fn Rect.size(self) -> Dimensions { Dimensions(@width(), @height()) }
 pub fn Rect.moved(self, by: Point) -> Rect {
   Rect { left: @left + by.x, bottom: @bottom + by.y, right: @right + by.x, top: @top + by.y }
 }
+
+// The same rectangle, as it's seen if `corner` is called 0, 0.
+pub fn Rect.measured_from(self, corner: Point) -> Rect { @moved(corner.reversed()) }
 
 // Swaps x with y, so that code that's written for one direction can serve the other.
 pub fn Point.transposed(self) -> Point { Point { x: @y, y: @x } }

@@ -18,6 +18,10 @@ pub data Layout {
   mortar: List<Rect>,  // As upright strips.
 }
 
+// The two moves between a place in the endless pattern and the same place on the wall.
+pub fn wall_to_pattern(offset: Point) -> Point { offset }
+pub fn pattern_to_wall(offset: Point) -> Point { offset.reversed() }
+
 // Whether the drawing shows stone at a point of the wall.
 spec fn shows_stone(pattern: Pattern, offset: Point, point: Point) -> Bool {
   is_drawn(pattern.repeat, pattern.pieces, plus(spot(point), spot(offset)))
@@ -69,8 +73,8 @@ pub fn Layout.new(pattern: Pattern, wall: Wall, offset: Point) -> Layout {
   claim are_separate(result.pieces)
   claim every piece in result.pieces { has_size_of(pattern, piece.stone) }
 
-  to_wall = Point { x: -offset.x, y: -offset.y }
-  area = wall.face.moved(offset)
+  to_wall = pattern_to_wall(offset)
+  area = wall.face.moved(wall_to_pattern(offset))
   stones = pattern.stones_on(area)
   var pieces = List<Piece>()
   for at, stone in stones {
@@ -91,7 +95,7 @@ pub fn Layout.new(pattern: Pattern, wall: Wall, offset: Point) -> Layout {
         not covers(laid, point) and not is_beside(laid, spot(point))
       }
     } by {
-      in_pattern = Point { x: point.x + offset.x, y: point.y + offset.y }
+      in_pattern = point.moved(wall_to_pattern(offset))
       prove stones[..at].count(done => covers(done, in_pattern)) > 0
       prove is_drawn(pattern.repeat, pattern.pieces, spot(in_pattern))
         and not covers(stone, in_pattern)
@@ -107,7 +111,7 @@ pub fn Layout.new(pattern: Pattern, wall: Wall, offset: Point) -> Layout {
         == Int(shows_stone(pattern, offset, point))
     }
   } by {
-    in_pattern = Point { x: point.x + offset.x, y: point.y + offset.y }
+    in_pattern = point.moved(wall_to_pattern(offset))
     prove layers(stones, in_pattern) == Int(shows_stone(pattern, offset, point))
   }
 

@@ -258,7 +258,7 @@ fn follow_stone(repeat: Repeat, pieces: [Rect], first: Int) -> Map<Int, Point> {
         moves.get(done.index) is some(to) and spot(to) == plus(spot(from), spot(done.step))
       }
 
-      move = Point { x: from.x + contact.step.x, y: from.y + contact.step.y }
+      move = from.moved(contact.step)
       if moves.get(contact.index) is some(known) {
         // A stone that holds two repeats of one piece goes on to hold a third, and so on.
         if known != move { fail Flaw.endless(first) }

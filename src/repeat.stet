@@ -169,5 +169,5 @@ pub fn Repeat.in_panel(self, point: Point) -> Point {
     panic("the panel's copies cover each point once")
   }
 
-  Point { x: point.x + move.x, y: point.y + move.y }
+  point.moved(move)
 }

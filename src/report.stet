@@ -5,7 +5,7 @@ import ./corners { four_corners }
 import ./cutting_list { Item, Shape, cutting_list }
 import ./geometry { Dimensions, Point, Rect }
 import ./joints { long_joints }
-import ./layout { Layout, is_within_its_stone }
+import ./layout { Layout, is_within_its_stone, wall_to_pattern }
 import ./length { area_text, point_text, size_text }
 import ./order { Order, OrderAreas, Terms, orders_all }
 import ./pattern { Pattern, has_size_of }
@@ -250,7 +250,7 @@ fn Report.sawing_table(self, plan: [SawnStone], has_trim: Bool) -> Text {
 
 // The place in the drawing that a point of the wall comes from, which is where to mend a fault.
 fn Report.in_panel(self, point: Point) -> Text {
-  in_pattern = Point { x: point.x + @layout.offset.x, y: point.y + @layout.offset.y }
+  in_pattern = point.moved(wall_to_pattern(@layout.offset))
   point_text(@pattern.repeat.in_panel(in_pattern))
 }
 
