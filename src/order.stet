@@ -1,7 +1,8 @@
 // Works out how many stones of each size the yard has to send.
+import ./cut { Cut, is_sawable }
 import ./cutting_list { Item }
 import ./geometry { Dimensions }
-import ./sawing { Cut, SawnStone, is_sawable, sawing_plan, saws_all }
+import ./sawing { SawnStone, sawing_plan, saws_all }
 
 pub type Percent = Int where 0 <= it <= 100
 

@@ -1,16 +1,17 @@
 import sim
 import tasks
+import ./cut { cuts_of }
 import ./cutting_list { Shape, cutting_list }
 import ./geometry { Point }
 import ./layout { Layout }
 import ./samples
-import ./sawing { cuts_of }
-import ./yard { Kerf, Trim }
+import ./trim { Trim }
+import ./yard { Kerf, AskedTrim }
 
 test "the order and its areas are the model's" (
   seed: u32,
   kerf: Kerf,
-  most: Trim,
+  most: AskedTrim,
   percent: Percent,
 ) {
   (job, trim) = (samples.job(seed), each(0, most))
@@ -40,10 +41,9 @@ fn measure_after(slip: fn(edit List<SawnStone>, edit List<Line>)) -> OrderAreas 
   shape = Shape { size: Dimensions(4, 9), notches: [], cut_from: size, is_sliver: false }
   cut = Cut {
     shape,
+    stone: size,
     place: Point { x: 10, y: 0 },
-    saw_width: 4,
-    trim_end: :right,
-    is_short_of_trim: false,
+    trim: Trim { saw_width: 4, end: :right, is_short: false },
   }
 
   var plan: List<SawnStone> = [SawnStone { size, cuts: [cut] }]

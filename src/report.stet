@@ -2,14 +2,16 @@
 import unicode
 import ./areas { Areas }
 import ./corners { four_corners }
+import ./cut { Cut, are_cuts_of, cuts_of }
 import ./cutting_list { Item, Shape, cutting_list }
-import ./geometry { Dimensions, Point, Rect }
+import ./geometry { Point, Rect }
 import ./joints { long_joints }
 import ./layout { Layout, is_within_its_stone, wall_to_pattern }
 import ./length { area_text, point_text, size_text }
 import ./order { Order, OrderAreas, Terms, orders_all }
 import ./pattern { Pattern, has_size_of }
-import ./sawing { Cut, SawnStone, are_cuts_of, cuts_of, has_its_trim, lacks_trim, saws_all }
+import ./sawing { SawnStone, saws_all }
+import ./trim { is_trim_for }
 import ./wall { Wall }
 
 pub table OffsetSource | note: Str {
@@ -48,11 +50,10 @@ pub fn Report.new(
       are_cuts_of(cuts, result.layout.pieces, wall.limits.sliver)
         and saws_all(made.plan, cuts, pattern.sizes(), made.terms.kerf)
         and (every cut in cuts {
-          has_its_trim(cut.shape, cut.saw_width, pattern.sizes(), made.terms.trim else 0)
-            and cut.is_short_of_trim == lacks_trim(cut, made.terms.trim else 0)
+          is_trim_for(cut.trim, cut.shape.size, cut.stone, pattern.sizes(), made.terms.trim else 0)
         })
         // No piece comes off the saw too narrow for its place.
-        and every cut in cuts { cut.saw_width >= cut.shape.size.width }
+        and every cut in cuts { cut.trim.saw_width >= cut.shape.size.width }
     }
   }
 
@@ -150,14 +151,14 @@ fn notes_on(shape: Shape) -> List<Text> {
 
 fn sawing_notes_on(cut: Cut) -> List<Text> {
   var notes = notes_on(cut.shape)
-  if cut.is_short_of_trim {
+  if cut.trim.is_short {
     notes.insert(if cut.shape.is_sliver { 1 } else { 0 }, "SHORT TRIM")
   }
 
   // Notches are measured on the finished piece, so the sawyer has to know where that starts.
-  extra = cut.saw_width - cut.shape.size.width
+  extra = cut.extra_width()
   if extra > 0 and not cut.shape.notches.is_empty() {
-    notes.push("trim {length.text(extra)} at {cut.trim_end.name}")
+    notes.push("trim {length.text(extra)} at {cut.trim.end.name}")
   }
 
   notes
@@ -237,9 +238,7 @@ fn Report.sawing_table(self, plan: [SawnStone], has_trim: Bool) -> Text {
         point_text(cut.place),
         sawing_notes_on(cut).join("; "),
       ]
-      if has_trim {
-        row.insert(3, size_text(Dimensions(cut.saw_width, cut.shape.size.height)))
-      }
+      if has_trim { row.insert(3, size_text(cut.saw_size())) }
 
       rows.push(row)
     }

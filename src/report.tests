@@ -6,7 +6,7 @@ import ./grid { Described, Grid, uncut_squares }
 import ./inputs { pattern_text, wall_text }
 import ./order { Percent }
 import ./samples { Job }
-import ./yard { Kerf, Trim }
+import ./yard { Kerf, AskedTrim }
 
 // Each of the job's squares is one unit, so the report has only whole numbers.
 fn run_job(job: Job, options: Str = "") -> CommandResult {
@@ -78,7 +78,7 @@ test "the printed report is the model's wall" (seed: u32) with scenarios {
     == if expected_joints.is_empty() and expected_meetings.is_empty() { 0 } else { 1 }
 }
 
-test "the printed order is the model's" (seed: u32, kerf: Kerf, extra: Trim, percent: Percent)
+test "the printed order is the model's" (seed: u32, kerf: Kerf, extra: AskedTrim, percent: Percent)
     with scenarios {
   (job, has_trim) = (samples.job(seed), each(false, true))
   (trim, trim_option) = if has_trim { (extra, " --trim {extra}") } else { (0, "") }

@@ -1,8 +1,12 @@
+import ./cut { cuts_of }
+import ./cutting_list { Shape }
+import ./geometry { Rect }
 import ./layout { Layout }
 import ./samples
-import ./yard { Kerf, Trim }
+import ./trim { Trim }
+import ./yard { Kerf, AskedTrim }
 
-test "the plan is the model's" (seed: u32, kerf: Kerf, most: Trim) {
+test "the plan is the model's" (seed: u32, kerf: Kerf, most: AskedTrim) {
   (job, trim) = (samples.job(seed), each(0, most))
   pattern = job.drawing.pattern()
   pieces = Layout(pattern, job.wall, job.offset).pieces
@@ -13,7 +17,7 @@ test "the plan is the model's" (seed: u32, kerf: Kerf, most: Trim) {
       stone.cuts.map(
         cut => (
           Rect(cut.place.x, cut.place.y, cut.shape.size.width, cut.shape.size.height),
-          cut.saw_width,
+          cut.trim.saw_width,
         )
       ),
     )
@@ -36,15 +40,19 @@ fn plan_of(
   trim: Int = 0,
 ) -> List<(Int, Int, List<Int>)> {
   stones = sizes.map(((width, height)) => Dimensions(width, height))
+  first = Rect(0, 0, stones[0].width, stones[0].height)
   cuts = pieces.map(((width, height)) => {
-    size = Dimensions(width, height)
-    shape = Shape { size, notches: [], cut_from: stones[0], is_sliver: false }
-    saw_width = width_to_saw(shape, stones, trim)
-    Cut { shape, place: Point { x: 0, y: 0 }, saw_width, trim_end: :right, is_short_of_trim: false }
+    outline = Rect(0, 0, width, height)
+    Cut {
+      shape: Shape { size: outline.size(), notches: [], cut_from: stones[0], is_sliver: false },
+      stone: stones[0],
+      place: outline.origin(),
+      trim: Trim(outline, first, stones, trim),
+    }
   })
 
   sawing_plan(cuts, stones, kerf)
-    .map(stone => (stone.size.width, stone.size.height, stone.cuts.map(cut => cut.saw_width)))
+    .map(stone => (stone.size.width, stone.size.height, stone.cuts.map(cut => cut.trim.saw_width)))
 }
 
 test "there's a kerf between neighbours, and none at the ends" {

@@ -9,7 +9,7 @@ import ./samples { Job }
 pub type Kerf = Int where 0 <= it <= 4
 
 // These run from no trim to one that's too much for most stones.
-pub type Trim = Int where 0 <= it <= 8
+pub type AskedTrim = Int where 0 <= it <= 8
 
 pub data Sawn { width: Int, height: Int, patches: List<Patch> }
 
