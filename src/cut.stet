@@ -14,9 +14,6 @@ pub data Cut {
 
 pub fn Cut.saw_size(self) -> Dimensions { Dimensions(@trim.saw_width, @shape.size.height) }
 
-// What the mason trims off.
-pub fn Cut.extra_width(self) -> Int { @trim.saw_width - @shape.size.width }
-
 // Whether a mason who cuts this shape, and sets it in this place, gets this piece of the wall.
 spec fn makes(cut: Cut, piece: Piece, sliver: Int) -> Bool {
   describes(cut.shape, piece, sliver) and any outline: Rect {

@@ -11,7 +11,7 @@ import ./length { area_text, point_text, size_text }
 import ./order { Order, OrderAreas, Terms, orders_all }
 import ./pattern { Pattern, has_size_of }
 import ./sawing { SawnStone, saws_all }
-import ./trim { is_trim_for }
+import ./trim { Trim, is_trim_for }
 import ./wall { Wall }
 
 pub table OffsetSource | note: Str {
@@ -135,33 +135,29 @@ fn Report.cutting_table(self) -> Text {
       length.text(shape.size.width),
       length.text(shape.size.height),
       shape.cut_from.map(stone => size_text(stone)) else "whole",
-      notes_on(shape).join("; "),
+      notes_on(shape),
     ])
   }
 
   "Cutting list ({@units})\n" + unicode.format_table(rows, [:right, :right, :right])
 }
 
-fn notes_on(shape: Shape) -> List<Text> {
-  var notes =
-    shape.notches.map(notch => "notch {size_text(notch.size())} at {point_text(notch.origin())}")
-  if shape.is_sliver { notes.insert(0, "SLIVER") }
-  notes
-}
-
-fn sawing_notes_on(cut: Cut) -> List<Text> {
-  var notes = notes_on(cut.shape)
-  if cut.trim.is_short {
-    notes.insert(if cut.shape.is_sliver { 1 } else { 0 }, "SHORT TRIM")
+// The Notes column. The cutting list describes finished pieces, so it gives no trim.
+fn notes_on(shape: Shape, trim: Trim? = none) -> Text {
+  var notes = List<Text>()
+  if shape.is_sliver { notes.push("SLIVER") }
+  if trim?.is_short == true { notes.push("SHORT TRIM") }
+  for notch in shape.notches {
+    notes.push("notch {size_text(notch.size())} at {point_text(notch.origin())}")
   }
 
   // Notches are measured on the finished piece, so the sawyer has to know where that starts.
-  extra = cut.extra_width()
-  if extra > 0 and not cut.shape.notches.is_empty() {
-    notes.push("trim {length.text(extra)} at {cut.trim.end.name}")
+  if trim is some(sawn) and not shape.notches.is_empty() {
+    extra = sawn.saw_width - shape.size.width
+    if extra > 0 { notes.push("trim {length.text(extra)} at {sawn.end.name}") }
   }
 
-  notes
+  notes.join("; ")
 }
 
 fn Report.area_table(self) -> Text {
@@ -227,20 +223,25 @@ fn Report.order_area_table(self, totals: OrderAreas) -> Text {
 fn Report.sawing_table(self, plan: [SawnStone], has_trim: Bool) -> Text {
   if plan.is_empty() { return "Sawing plan: none\n" }
 
-  var rows: List<List<Text>> = [["Stone", "Size", "Piece", "On the wall", "Notes"]]
-  if has_trim { rows[0].insert(3, "Saw to") }
+  heading: List<Text> = if has_trim {
+    ["Stone", "Size", "Piece", "Saw to", "On the wall", "Notes"]
+  } else {
+    ["Stone", "Size", "Piece", "On the wall", "Notes"]
+  }
+
+  var rows: List<List<Text>> = [heading]
   for index, stone in plan {
     for cut in stone.cuts {
-      var row: List<Text> = [
-        "{index + 1}",
-        size_text(stone.size),
-        size_text(cut.shape.size),
-        point_text(cut.place),
-        sawing_notes_on(cut).join("; "),
-      ]
-      if has_trim { row.insert(3, size_text(cut.saw_size())) }
-
-      rows.push(row)
+      number = "{index + 1}"
+      size = size_text(stone.size)
+      piece = size_text(cut.shape.size)
+      place = point_text(cut.place)
+      notes = notes_on(cut.shape, cut.trim)
+      if has_trim {
+        rows.push([number, size, piece, size_text(cut.saw_size()), place, notes])
+      } else {
+        rows.push([number, size, piece, place, notes])
+      }
     }
   }
 
