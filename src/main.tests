@@ -318,6 +318,17 @@ test "a wall in millimetres under a pattern in metres is refused, and not laid" 
   )
 }
 
+test "of several faults, the one that's reported follows a fixed sequence" with scenarios {
+  thin = split_bond.replace("mortar 10", "mortar 100")
+  vast = wall_of(890_000, 890_000)
+  expect run_on("", "", "--offset 1 up --order wide").stderr.contains("--order has to be")
+  expect run_on("", "", "--offset 1 up") == refusal("p: there's no 'units' line")
+  expect run_on(thin, "", "--offset 1 up") == refusal("w: there's no 'units' line")
+  expect run_on(thin, vast, "--offset 1 up").stderr.contains("the limit is 10,000,000")
+  expect run_on(thin, shed, "--offset 1 up").stderr.contains("--offset has to be")
+  expect run_on(thin, shed).stderr.contains("too thin")
+}
+
 test "the smallest stones on the largest wall are counted without overflow" with scenarios {
   pattern = "units m\npanel 0.002 0.002\nmortar 0.001\npiece 0 0 0.001 0.001"
   wall = "units m\nwall 1000000 1000000\nsliver 1\nlongest-joint 1"
