@@ -4,21 +4,10 @@
 import cli
 import io
 import system
-import ./layout { Layout }
-import ./offset { best_offset }
 import ./options { Options }
-import ./report { OffsetSource, Report }
+import ./report { Report }
 import ./request { Request }
-
-fn plan(request: Request) -> Report {
-  (pattern, wall) = (request.pattern, request.wall)
-  (start, source) = match request.offset {
-    some(point) => (point, OffsetSource.given)
-    none => (best_offset(pattern, wall), OffsetSource.best)
-  }
-
-  Report(request.units, pattern, wall, Layout(pattern, wall, start), source, request.terms)
-}
+import ./results { Results }
 
 fn main() -> u8 {
   options = cli.read<Options>("stonelist") catch e { return cli.report(e) }
@@ -26,10 +15,10 @@ fn main() -> u8 {
     return io.report(2, "stonelist: {system.unquoted_line(bad.message)}")
   }
 
-  planned = plan(request)
-  io.with_stdout(add => add(planned.text())) catch e {
+  results = Results(request)
+  io.with_stdout(add => add(Report { request, results }.text())) catch e {
     return io.report(3, "stonelist: the output is incomplete: {e}")
   }
 
-  if planned.has_bad_joints() { 1 } else { 0 }
+  if results.has_bad_joints() { 1 } else { 0 }
 }

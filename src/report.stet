@@ -1,94 +1,16 @@
 // Writes what the command prints.
 import unicode
-import ./areas { Areas }
-import ./corners { four_corners }
-import ./cut { Cut, are_cuts_of, cuts_of }
-import ./cutting_list { Item, Shape, cutting_list }
-import ./geometry { Point, Rect }
-import ./joints { long_joints }
-import ./layout { Layout, is_within_its_stone, wall_to_pattern }
+import ./cutting_list { Shape }
+import ./geometry { Point }
+import ./layout { wall_to_pattern }
 import ./length { area_text, point_text, size_text }
-import ./order { Order, OrderAreas, Terms, orders_all }
-import ./pattern { Pattern, has_size_of }
-import ./sawing { SawnStone, saws_all }
-import ./trim { Trim, is_trim_for }
-import ./wall { Wall }
+import ./order { Order, OrderAreas }
+import ./request { Request }
+import ./results { Results }
+import ./sawing { SawnStone }
+import ./trim { Trim }
 
-pub table OffsetSource | note: Str {
-  best                 | "leaves the fewest slivers"
-  given                | "as given"
-}
-
-pub data Report {
-  units: Text,
-  pattern: Pattern,
-  wall: Wall,
-  layout: Layout,
-  source: OffsetSource,
-  items: List<Item>,
-  areas: Areas,
-  long_joints: List<Rect>,
-  four_corners: List<Point>,
-  order: Order?,
-}
-
-pub fn Report.new(
-  units: Str,
-  pattern: Pattern,
-  wall: Wall,
-  take layout: Layout,
-  source: OffsetSource,
-  terms: Terms?,
-) -> Report {
-  proved require every piece in layout.pieces {
-    has_size_of(pattern, piece.stone) and is_within_its_stone(piece)
-  }
-
-  claim result.order?.terms == terms
-  claim if result.order is some(made) {
-    any cuts: List<Cut> {
-      are_cuts_of(cuts, result.layout.pieces, wall.limits.sliver)
-        and saws_all(made.plan, cuts, pattern.sizes(), made.terms.kerf)
-        and (every cut in cuts {
-          is_trim_for(cut.trim, cut.shape.size, cut.stone, pattern.sizes(), made.terms.trim else 0)
-        })
-        // No piece comes off the saw too narrow for its place.
-        and every cut in cuts { cut.trim.saw_width >= cut.shape.size.width }
-    }
-  }
-
-  claim if result.order is some(made) {
-    orders_all(made.lines, result.items, made.plan) and made.areas.laid == result.areas.stone
-  }
-
-  items = cutting_list(layout.pieces, wall.limits.sliver)
-  areas = Areas.measure(pattern, wall, layout, items)
-  long = long_joints(layout.mortar, wall.limits.longest_joint)
-  meetings = four_corners(pattern, wall, layout.offset)
-  var ordered: Order? = none
-  if terms is some(given) {
-    sizes = pattern.sizes()
-    cuts = cuts_of(layout.pieces, wall.limits.sliver, sizes, given.trim else 0)
-    ordered = Order(cuts, items, areas.stone, sizes, given)
-  }
-
-  Report {
-    units,
-    pattern,
-    wall,
-    layout,
-    source,
-    items,
-    areas,
-    long_joints: long,
-    four_corners: meetings,
-    order: ordered,
-  }
-}
-
-pub fn Report.has_bad_joints(self) -> Bool {
-  not (@long_joints.is_empty() and @four_corners.is_empty())
-}
+pub data Report { request: read Request, results: read Results }
 
 pub fn Report.text(self) -> Text {
   var sections: List<Text> = [
@@ -98,7 +20,7 @@ pub fn Report.text(self) -> Text {
     @long_joint_table(),
     @corner_table(),
   ]
-  if @order is some(ordered) {
+  if @results.order is some(ordered) {
     sections.push(@order_table(ordered))
     sections.push(@order_area_table(ordered.areas))
     sections.push(@sawing_table(ordered.plan, has_trim: ordered.terms.trim is not none))
@@ -108,27 +30,29 @@ pub fn Report.text(self) -> Text {
 }
 
 fn Report.summary(self) -> Text {
-  stones = counted(@pattern.stones.size, "stone")
-  drawn = counted(@pattern.pieces.size, "piece")
+  Request { units, pattern, wall, .. } = @request
+  source = if @request.offset is none { "leaves the fewest slivers" } else { "as given" }
+  stones = counted(pattern.stones.size, "stone")
+  drawn = counted(pattern.pieces.size, "piece")
   whole = @count(shape => shape.cut_from is none)
   cut = @count(shape => shape.cut_from is not none)
   slivers = counted(@count(shape => shape.is_sliver), "sliver")
   """
-    Pattern  {size_text(@pattern.repeat.panel().size())} {@units}, {stones} drawn as {drawn}
-    Wall     {size_text(@wall.face.size())} {@units}, {counted(@wall.openings.size, "opening")}
-    Offset   {point_text(@layout.offset)} ({@source.note})
+    Pattern  {size_text(pattern.repeat.panel().size())} {units}, {stones} drawn as {drawn}
+    Wall     {size_text(wall.face.size())} {units}, {counted(wall.openings.size, "opening")}
+    Offset   {point_text(@results.layout.offset)} ({source})
     Stones   {whole + cut}: {whole} whole and {cut} cut, with {slivers}
 
     """
 }
 
 fn Report.count(self, is_counted: fn(Shape) -> Bool) -> Int {
-  @items.sum(item => if is_counted(item.shape) { item.count } else { 0 })
+  @results.items.sum(item => if is_counted(item.shape) { item.count } else { 0 })
 }
 
 fn Report.cutting_table(self) -> Text {
   var rows: List<List<Text>> = [["Count", "Width", "Height", "Cut from", "Notes"]]
-  for item in @items {
+  for item in @results.items {
     shape = item.shape
     rows.push([
       "{item.count}",
@@ -139,7 +63,7 @@ fn Report.cutting_table(self) -> Text {
     ])
   }
 
-  "Cutting list ({@units})\n" + unicode.format_table(rows, [:right, :right, :right])
+  "Cutting list ({@request.units})\n" + unicode.format_table(rows, [:right, :right, :right])
 }
 
 // The Notes column. The cutting list describes finished pieces, so it gives no trim.
@@ -162,20 +86,20 @@ fn notes_on(shape: Shape, trim: Trim? = none) -> Text {
 
 fn Report.area_table(self) -> Text {
   rows: List<List<Text>> = [
-    ["Stone", area_text(@areas.stone)],
-    ["Mortar", area_text(@areas.mortar)],
-    ["Openings", area_text(@areas.openings)],
-    ["Wall", area_text(@wall.face.area())],
+    ["Stone", area_text(@results.areas.stone)],
+    ["Mortar", area_text(@results.areas.mortar)],
+    ["Openings", area_text(@results.areas.openings)],
+    ["Wall", area_text(@request.wall.face.area())],
   ]
 
-  "Area (square {@units})\n" + unicode.format_table(rows, [:left, :right])
+  "Area (square {@request.units})\n" + unicode.format_table(rows, [:left, :right])
 }
 
 fn Report.long_joint_table(self) -> Text {
   findings(
-    "Vertical joints longer than {length.text(@wall.limits.longest_joint)} {@units}",
+    "Vertical joints longer than {length.text(@request.wall.limits.longest_joint)} {@request.units}",
     ["Length", "Foot on the wall", "In the panel"],
-    @long_joints.map(joint => [
+    @results.long_joints.map(joint => [
       length.text(joint.height()),
       point_text(joint.origin()),
       @in_panel(joint.origin()),
@@ -187,7 +111,7 @@ fn Report.corner_table(self) -> Text {
   findings(
     "Places where four corners meet",
     ["On the wall", "In the panel"],
-    @four_corners.map(place => [point_text(place), @in_panel(place)]),
+    @results.four_corners.map(place => [point_text(place), @in_panel(place)]),
   )
 }
 
@@ -205,7 +129,7 @@ fn Report.order_table(self, ordered: Order) -> Text {
   }
 
   trim = ordered.terms.trim.map(extra => ", trim {length.text(extra)}") else ""
-  "Order ({@units}, kerf {length.text(ordered.terms.kerf)}{trim}, spare {ordered.terms.spare}%)\n"
+  "Order ({@request.units}, kerf {length.text(ordered.terms.kerf)}{trim}, spare {ordered.terms.spare}%)\n"
     + unicode.format_table(rows, [:right, :right, :right, :right, :right, :right])
 }
 
@@ -217,7 +141,7 @@ fn Report.order_area_table(self, totals: OrderAreas) -> Text {
     ["Ordered", area_text(totals.ordered)],
   ]
 
-  "Stone ordered (square {@units})\n" + unicode.format_table(rows, [:left, :right])
+  "Stone ordered (square {@request.units})\n" + unicode.format_table(rows, [:left, :right])
 }
 
 fn Report.sawing_table(self, plan: [SawnStone], has_trim: Bool) -> Text {
@@ -245,13 +169,13 @@ fn Report.sawing_table(self, plan: [SawnStone], has_trim: Bool) -> Text {
     }
   }
 
-  "Sawing plan ({@units})\n" + unicode.format_table(rows, [:right])
+  "Sawing plan ({@request.units})\n" + unicode.format_table(rows, [:right])
 }
 
 // The place in the drawing that a point of the wall comes from, which is where to mend a fault.
 fn Report.in_panel(self, point: Point) -> Text {
-  in_pattern = point.moved(wall_to_pattern(@layout.offset))
-  point_text(@pattern.repeat.in_panel(in_pattern))
+  in_pattern = point.moved(wall_to_pattern(@results.layout.offset))
+  point_text(@request.pattern.repeat.in_panel(in_pattern))
 }
 
 fn findings(title: Str, take header: List<Text>, take rows: List<List<Text>>) -> Text {

@@ -2,8 +2,12 @@
 // from end to end: they write a generated job's files, run the command, and read what it prints.
 import server/scenarios { CommandResult }
 import ./command { run_on }
+import ./corners { four_corners }
+import ./geometry { Rect }
 import ./grid { Described, Grid, uncut_squares }
 import ./inputs { pattern_text, wall_text }
+import ./joints { long_joints }
+import ./layout { Layout }
 import ./order { Percent }
 import ./samples { Job }
 import ./yard { Kerf, AskedTrim }
