@@ -38,7 +38,7 @@ fn drawn_mortar(pattern: Pattern, area: Rect) -> Int {
   panel = pattern.repeat.panel()
   pattern.repeat.moves_onto(panel, area).sum(panel_corner => {
     view = area.measured_from(panel_corner)
-    shared_area(panel, view) - pattern.pieces.sum(piece => shared_area(piece, view))
+    shared_area(panel, view) - pattern.drawn_pieces.sum(piece => shared_area(piece, view))
   })
 }
 

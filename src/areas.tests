@@ -12,7 +12,7 @@ test "the areas are the model's counts of squares" (seed: u32) {
   job = samples.job(seed)
   pattern = job.drawing.pattern()
   layout = Layout(pattern, job.wall, job.offset)
-  items = cutting_list(layout.pieces, job.wall.limits.sliver)
+  items = cutting_list(layout.laid_pieces, job.wall.limits.sliver)
   squares = Grid(job).squares
   expect Areas.measure(pattern, job.wall, layout, items) == Areas {
     stone: squares.count(square => square is :stone(_)),
@@ -27,7 +27,7 @@ fn measure_after(slip: fn(edit Layout)) -> Areas {
   built = Wall(20, 10, Limits { sliver: 1, longest_joint: 10 })
   var laid = Layout(pattern, built, Point { x: 0, y: 0 })
   slip(edit laid)
-  tasks.isolated(() => Areas.measure(pattern, built, laid, cutting_list(laid.pieces, 1)))
+  tasks.isolated(() => Areas.measure(pattern, built, laid, cutting_list(laid.laid_pieces, 1)))
 }
 
 test "a stone that's left out stops the program, and isn't counted as mortar" {
@@ -35,8 +35,8 @@ test "a stone that's left out stops the program, and isn't counted as mortar" {
 
   sim.allow_panics(1)
   expect measure_after((edit laid) => {
-    laid.pieces.truncate(1)
-    laid.mortar = upright_strips(Rect(0, 0, 20, 10), laid.pieces[0].parts)
+    laid.laid_pieces.truncate(1)
+    laid.mortar = upright_strips(Rect(0, 0, 20, 10), laid.laid_pieces[0].parts)
   }) fails tasks.StopReport { .. }
 }
 

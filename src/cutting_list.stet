@@ -67,7 +67,7 @@ pub fn cutting_list(pieces: [Piece], sliver: Int) -> List<Item> {
   }
 
   var items = counts.map((shape, count) => Item { shape, count })
-  items.sort_by(item => item.shape.order())
+  items.sort_by(item => item.shape.sort_key())
   items
 }
 
@@ -83,7 +83,7 @@ pub fn shape_of(piece: Piece, sliver: Int) -> Shape {
   }
 }
 
-fn Shape.order(self) -> (Bool, Int, Int, Int, Int, Int) {
+fn Shape.sort_key(self) -> (Bool, Int, Int, Int, Int, Int) {
   stone = @cut_from else @size
   (@cut_from is not none, -@size.height, -@size.width, @notches.size, -stone.height, -stone.width)
 }

@@ -14,7 +14,7 @@ test "the list has the pieces that the model finds, with one item for each kind"
   job = samples.job(seed)
   expected = Grid(job).piece_counts(job.wall.limits.sliver)
   layout = Layout(job.drawing.pattern(), job.wall, job.offset)
-  items = cutting_list(layout.pieces, job.wall.limits.sliver)
+  items = cutting_list(layout.laid_pieces, job.wall.limits.sliver)
   expect items.size == expected.size
   expect Map.of(items, item => (describe(item.shape), item.count)) == expected
 }

@@ -90,7 +90,7 @@ fn Sketch.verdict(self) -> Verdict {
 }
 
 // A good drawing after a slip or two, which may or may not have spoiled it.
-fn slipped(seed: u32) -> Sketch {
+fn sketch_with_slips(seed: u32) -> Sketch {
   var rng = random.new(seed)
   good = samples.drawing(edit rng)
   var sketch = good.sketch()
@@ -117,12 +117,12 @@ fn slipped(seed: u32) -> Sketch {
 }
 
 test "a drawing with a slip gets the model's stones, or the model's reason" (seed: u32) {
-  sketch = slipped(seed)
+  sketch = sketch_with_slips(seed)
   expect sketch.verdict() == sketch.model_verdict()
 }
 
 test "the slips lead to every kind of verdict" {
-  verdicts = List.filled_by(300, seed => slipped(u32(seed)).verdict())
+  verdicts = List.filled_by(300, seed => sketch_with_slips(u32(seed)).verdict())
   expect verdicts.any(verdict => verdict is :stones(_)) and verdicts.has(:has_hole)
   expect verdicts.has(:flawed(:mortar_too_wide))
   expect verdicts.any(verdict => verdict is :flawed(:outside_panel(_)))

@@ -14,7 +14,7 @@ pub const stone_limit = 10_000_000
 
 pub data Layout {
   offset: Point,  // The point of the pattern that's at the wall's bottom left corner.
-  pieces: List<Piece>,
+  laid_pieces: List<Piece>,
   mortar: List<Rect>,  // As upright strips.
 }
 
@@ -24,13 +24,14 @@ pub fn pattern_to_wall(offset: Point) -> Point { offset.reversed() }
 
 // Whether the drawing shows stone at a point of the wall.
 spec fn shows_stone(pattern: Pattern, offset: Point, point: Point) -> Bool {
-  is_drawn(pattern.repeat, pattern.pieces, plus(spot(point), spot(offset)))
+  is_drawn(pattern.repeat, pattern.drawn_pieces, plus(spot(point), spot(offset)))
 }
 
 // Whether a stone on the wall is one of the drawing's, with all of its pieces joined.
 spec fn is_from_drawing(pattern: Pattern, offset: Point, stone: Rect) -> Bool {
   any drawn: Rect {
-    is_moved(stone, spot(offset), drawn) and is_whole_stone(pattern.repeat, pattern.pieces, drawn)
+    is_moved(stone, spot(offset), drawn)
+      and is_whole_stone(pattern.repeat, pattern.drawn_pieces, drawn)
   }
 }
 
@@ -45,7 +46,7 @@ pub fn Layout.new(pattern: Pattern, wall: Wall, offset: Point) -> Layout {
 
   // Stone is laid exactly once wherever the drawing shows it on the masonry, and nowhere else.
   claim every point: Point {
-    result.pieces.sum(piece => layers(piece.parts, point))
+    result.laid_pieces.sum(piece => layers(piece.parts, point))
       == Int(is_masonry(wall, point) and shows_stone(pattern, offset, point))
   }
 
@@ -56,7 +57,7 @@ pub fn Layout.new(pattern: Pattern, wall: Wall, offset: Point) -> Layout {
   }
 
   claim every point: Point {
-    result.pieces.sum(piece => layers(piece.parts, point))
+    result.laid_pieces.sum(piece => layers(piece.parts, point))
         + layers(result.mortar, point)
         + layers(wall.openings, point)
       == Int(covers(wall.face, point))
@@ -66,12 +67,12 @@ pub fn Layout.new(pattern: Pattern, wall: Wall, offset: Point) -> Layout {
 
   // Each piece is cut from one of the drawing's stones, and there's mortar between any two. So no
   // stone is counted as two pieces, unless an opening parts it.
-  claim every piece in result.pieces {
+  claim every piece in result.laid_pieces {
     is_from_drawing(pattern, offset, piece.stone) and is_within_its_stone(piece)
   }
 
-  claim are_separate(result.pieces)
-  claim every piece in result.pieces { has_size_of(pattern, piece.stone) }
+  claim are_separate(result.laid_pieces)
+  claim every piece in result.laid_pieces { has_size_of(pattern, piece.stone) }
 
   to_wall = pattern_to_wall(offset)
   area = wall.face.moved(wall_to_pattern(offset))
@@ -97,7 +98,7 @@ pub fn Layout.new(pattern: Pattern, wall: Wall, offset: Point) -> Layout {
     } by {
       in_pattern = point.moved(wall_to_pattern(offset))
       prove stones[..at].count(done => covers(done, in_pattern)) > 0
-      prove is_drawn(pattern.repeat, pattern.pieces, spot(in_pattern))
+      prove is_drawn(pattern.repeat, pattern.drawn_pieces, spot(in_pattern))
         and not covers(stone, in_pattern)
     }
 
@@ -116,7 +117,7 @@ pub fn Layout.new(pattern: Pattern, wall: Wall, offset: Point) -> Layout {
   }
 
   mortar = upright_strips(wall.face, parts_of(pieces) + wall.openings)
-  Layout { offset, pieces, mortar }
+  Layout { offset, laid_pieces: pieces, mortar }
 }
 
 fn parts_of(pieces: [Piece]) -> List<Rect> {

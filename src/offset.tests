@@ -10,7 +10,7 @@ fn best_by_trying_all(pattern: Pattern, built: Wall, step: Int) -> Point {
   var tried = List<(Int, Int, Int, Int)>()
   for x in 0..pattern.repeat.width by step {
     for y in 0..pattern.repeat.height by step {
-      pieces = Layout(pattern, built, Point { x, y }).pieces
+      pieces = Layout(pattern, built, Point { x, y }).laid_pieces
       slivers = pieces.count(piece => piece.is_sliver(built.limits.sliver))
       tried.push((slivers, pieces.count(piece => not piece.is_whole()), x, y))
     }
@@ -98,7 +98,7 @@ test "a finer offset is found even if only the mortar is measured so finely" {
   (pattern, built) = read_with("mortar 2", "mortar 1.5")
   best = best_offset(pattern, built)
   expect best == best_by_trying_all(pattern, built, 100)
-  expect Layout(pattern, built, best).pieces.count(piece => piece.is_sliver(3000)) == 1
+  expect Layout(pattern, built, best).laid_pieces.count(piece => piece.is_sliver(3000)) == 1
 }
 
 // The tests above only see the cheapest offset, so they'd seldom notice a wrong cost at another.

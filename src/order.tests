@@ -16,7 +16,7 @@ test "the order and its areas are the model's" (
 ) {
   (job, trim) = (samples.job(seed), each(0, most))
   (pattern, sliver) = (job.drawing.pattern(), job.wall.limits.sliver)
-  pieces = Layout(pattern, job.wall, job.offset).pieces
+  pieces = Layout(pattern, job.wall, job.offset).laid_pieces
   plan = sawing_plan(cuts_of(pieces, sliver, pattern.sizes(), trim), pattern.sizes(), kerf)
   lines = order_lines(cutting_list(pieces, sliver), plan, percent)
   rows: List<List<Int>> = lines.map(line => [

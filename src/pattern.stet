@@ -12,21 +12,21 @@ import ./repeat {
 
 pub type Pattern {
   pub readonly repeat: Repeat,
-  pub readonly mortar: Int,         // The width of the widest joint.
-  pub readonly pieces: List<Rect>,  // As they were drawn.
-  pub readonly stones: List<Rect>,  // One repeat of each. They may stick out of the panel.
+  pub readonly mortar: Int,               // The width of the widest joint.
+  pub readonly drawn_pieces: List<Rect>,  // The rectangles of the file's `piece` lines.
+  pub readonly stones: List<Rect>,        // One repeat of each. They may stick out of the panel.
 }
-  claim are_apart(@repeat, @pieces) and 0 < @mortar < min(@repeat.width, @repeat.height)
+  claim are_apart(@repeat, @drawn_pieces) and 0 < @mortar < min(@repeat.width, @repeat.height)
 
   // No gap is both wider and taller than a joint.
-  claim every at: Spot { is_near_stone(@repeat, @mortar, @pieces, at) }
+  claim every at: Spot { is_near_stone(@repeat, @mortar, @drawn_pieces, at) }
 
   // No stone takes in any mortar, and none stops short at the panel's edge.
-  claim every stone in @stones { is_whole_stone(@repeat, @pieces, stone) }
+  claim every stone in @stones { is_whole_stone(@repeat, @drawn_pieces, stone) }
 
   // All that's drawn is in some stone, and nothing is in two of them, or twice in one.
   claim every at: Spot {
-    if is_drawn(@repeat, @pieces, at) {
+    if is_drawn(@repeat, @drawn_pieces, at) {
       any stone in @stones { repeats_over(@repeat, stone, at) }
     }
   }
@@ -97,7 +97,7 @@ pub type Flaw =
 pub fn Pattern.join(repeat: Repeat, mortar: Int, pieces: [Rect]) -> Pattern {
   require mortar > 0
   claim if succeeds {
-    result.repeat == repeat and result.mortar == mortar and result.pieces == pieces
+    result.repeat == repeat and result.mortar == mortar and result.drawn_pieces == pieces
   }
 
   if mortar >= min(repeat.width, repeat.height) { fail Flaw.mortar_too_wide }
@@ -118,7 +118,7 @@ pub fn Pattern.join(repeat: Repeat, mortar: Int, pieces: [Rect]) -> Pattern {
 
   if find_hole(repeat, mortar, pieces) is some(at) { fail Flaw.hole(at) }
 
-  Pattern { repeat, mortar, pieces, stones }
+  Pattern { repeat, mortar, drawn_pieces: pieces, stones }
 }
 
 // The pieces are inside the panel, and don't overlap or share an edge there.
@@ -354,11 +354,11 @@ pub fn Pattern.most_stones_on(self, area: Rect) -> Int {
 
 // Returns every stone of the endless pattern that overlaps the area, whole.
 pub fn Pattern.stones_on(self, area: Rect) -> List<Rect> {
-  claim every stone in result { is_whole_stone(@repeat, @pieces, stone) }
+  claim every stone in result { is_whole_stone(@repeat, @drawn_pieces, stone) }
   claim every stone in result { has_size_of(self, stone) }
   claim every point: Point {
     if covers(area, point) {
-      layers(result, point) == Int(is_drawn(@repeat, @pieces, spot(point)))
+      layers(result, point) == Int(is_drawn(@repeat, @drawn_pieces, spot(point)))
     }
   }
 
@@ -376,7 +376,7 @@ pub fn Pattern.stones_on(self, area: Rect) -> List<Rect> {
 
   prove every point: Point {
     @stones.count(stone => repeats_over(@repeat, stone, spot(point)))
-      == Int(is_drawn(@repeat, @pieces, spot(point)))
+      == Int(is_drawn(@repeat, @drawn_pieces, spot(point)))
   }
 
   found
@@ -385,7 +385,7 @@ pub fn Pattern.stones_on(self, area: Rect) -> List<Rect> {
 fn Pattern.repeats_on(self, index: Int, area: Rect) -> List<Rect> {
   require 0 <= index < @stones.size
   claim every stone in result { has_size_of(self, stone) }
-  claim every stone in result { is_whole_stone(@repeat, @pieces, stone) }
+  claim every stone in result { is_whole_stone(@repeat, @drawn_pieces, stone) }
   claim every point: Point {
     if covers(area, point) {
       layers(result, point) == Int(repeats_over(@repeat, @stones[index], spot(point)))
@@ -396,9 +396,9 @@ fn Pattern.repeats_on(self, index: Int, area: Rect) -> List<Rect> {
   moves = @repeat.moves_onto(stone, area)
   repeats = moves.map(move => stone.moved(move))
   prove every at, move in moves {
-    is_repeat(@repeat, spot(move)) and is_whole_stone(@repeat, @pieces, repeats[at])
+    is_repeat(@repeat, spot(move)) and is_whole_stone(@repeat, @drawn_pieces, repeats[at])
   } by {
-    repeat_is_whole(@repeat, @pieces, stone, spot(move), repeats[at])
+    repeat_is_whole(@repeat, @drawn_pieces, stone, spot(move), repeats[at])
   }
 
   prove every point: Point {

@@ -35,7 +35,7 @@ pub fn read(text: Str) -> PatternFile {
   PatternFile { units, pattern, mortar, pieces }
 }
 
-pub fn PatternFile.check_joints(self) {
+pub fn PatternFile.check_no_thin_joint(self) {
   claim succeeds == not has_thin_joint(@pattern)
 
   joint = thinnest_joint(@pattern) else return

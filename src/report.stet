@@ -33,7 +33,7 @@ fn Report.summary(self) -> Text {
   Request { units, pattern, wall, .. } = @request
   source = if @request.offset is none { "leaves the fewest slivers" } else { "as given" }
   stones = counted(pattern.stones.size, "stone")
-  drawn = counted(pattern.pieces.size, "piece")
+  drawn = counted(pattern.drawn_pieces.size, "piece")
   whole = @count(shape => shape.cut_from is none)
   cut = @count(shape => shape.cut_from is not none)
   slivers = counted(@count(shape => shape.is_sliver), "sliver")

@@ -6,7 +6,7 @@ import ./corners { four_corners }
 import ./geometry { Rect }
 import ./grid { Described, Grid, uncut_squares }
 import ./inputs { pattern_text, wall_text }
-import ./joints { long_joints }
+import ./long_joints { long_joints }
 import ./layout { Layout }
 import ./order { Percent }
 import ./samples { Job }
@@ -71,7 +71,7 @@ test "the printed report is the model's wall" (seed: u32) with scenarios {
     model.squares.size,
   ]
 
-  // joints.tests and corners.tests compare these two lists with the model.
+  // long_joints.tests and corners.tests compare these two lists with the model.
   drawn = job.drawing.pattern()
   expected_joints = long_joints(Layout(drawn, job.wall, offset).mortar, limits.longest_joint)
   expected_meetings = four_corners(drawn, job.wall, offset)

@@ -30,7 +30,7 @@ pub fn Request.read(options: Options) -> Request {
   wall = read_file(options.wall, text => wall_file.read(text, drawing.units))
   check_stone_limit(drawing, wall) catch mistake { fail in_file(options.wall, mistake) }
   offset = options.read_offset()
-  drawing.check_joints() catch mistake { fail in_file(options.pattern, mistake) }
+  drawing.check_no_thin_joint() catch mistake { fail in_file(options.pattern, mistake) }
 
   Request { units: drawing.units, pattern: drawing.pattern, wall, offset, terms }
 }

@@ -1,11 +1,10 @@
-// Works out all that the report says: the layout, the list, the areas, the bad joints and the
-// order.
+// Lays the wall, and works out its cutting list, areas, bad joints and order.
 import ./areas { Areas }
 import ./corners { four_corners }
 import ./cut { Cut, are_cuts_of, cuts_of }
 import ./cutting_list { Item, cutting_list }
 import ./geometry { Point, Rect }
-import ./joints { long_joints }
+import ./long_joints { long_joints }
 import ./layout { Layout, is_within_its_stone }
 import ./offset { best_offset }
 import ./order { Order, Terms, orders_all }
@@ -31,14 +30,14 @@ pub fn Results.new(request: Request) -> Results {
 }
 
 fn Results.of_layout(pattern: Pattern, wall: Wall, take layout: Layout, terms: Terms?) -> Results {
-  proved require every piece in layout.pieces {
+  proved require every piece in layout.laid_pieces {
     has_size_of(pattern, piece.stone) and is_within_its_stone(piece)
   }
 
   claim result.order?.terms == terms
   claim if result.order is some(made) {
     any cuts: List<Cut> {
-      are_cuts_of(cuts, result.layout.pieces, wall.limits.sliver)
+      are_cuts_of(cuts, result.layout.laid_pieces, wall.limits.sliver)
         and saws_all(made.plan, cuts, pattern.sizes(), made.terms.kerf)
         and (every cut in cuts {
           is_trim_for(cut.trim, cut.shape.size, cut.stone, pattern.sizes(), made.terms.trim else 0)
@@ -52,14 +51,14 @@ fn Results.of_layout(pattern: Pattern, wall: Wall, take layout: Layout, terms: T
     orders_all(made.lines, result.items, made.plan) and made.areas.laid == result.areas.stone
   }
 
-  items = cutting_list(layout.pieces, wall.limits.sliver)
+  items = cutting_list(layout.laid_pieces, wall.limits.sliver)
   areas = Areas.measure(pattern, wall, layout, items)
   long = long_joints(layout.mortar, wall.limits.longest_joint)
   meetings = four_corners(pattern, wall, layout.offset)
   var ordered: Order? = none
   if terms is some(given) {
     sizes = pattern.sizes()
-    cuts = cuts_of(layout.pieces, wall.limits.sliver, sizes, given.trim else 0)
+    cuts = cuts_of(layout.laid_pieces, wall.limits.sliver, sizes, given.trim else 0)
     ordered = Order(cuts, items, areas.stone, sizes, given)
   }
 

@@ -9,7 +9,7 @@ import ./yard { Kerf, AskedTrim }
 test "the plan is the model's" (seed: u32, kerf: Kerf, most: AskedTrim) {
   (job, trim) = (samples.job(seed), each(0, most))
   pattern = job.drawing.pattern()
-  pieces = Layout(pattern, job.wall, job.offset).pieces
+  pieces = Layout(pattern, job.wall, job.offset).laid_pieces
   cuts = cuts_of(pieces, job.wall.limits.sliver, pattern.sizes(), trim)
   planned = sawing_plan(cuts, pattern.sizes(), kerf).map(
     stone => (

@@ -20,9 +20,9 @@ spec fn is_thin_joint(pattern: Pattern, at: Spot, width: Int) -> Bool {
 }
 
 spec fn is_joint(pattern: Pattern, before: Spot, within: Spot, after: Spot) -> Bool {
-  is_drawn(pattern.repeat, pattern.pieces, before)
-    and not is_drawn(pattern.repeat, pattern.pieces, within)
-    and is_drawn(pattern.repeat, pattern.pieces, after)
+  is_drawn(pattern.repeat, pattern.drawn_pieces, before)
+    and not is_drawn(pattern.repeat, pattern.drawn_pieces, within)
+    and is_drawn(pattern.repeat, pattern.drawn_pieces, after)
 }
 
 // The pieces on the joint's two sides are positions in the drawing's list, and may be the same.
@@ -47,18 +47,18 @@ pub fn thinnest_joint(pattern: Pattern) -> ThinJoint? {
 }
 
 // A line's last point in one stone, its first in the next, and the mortar between them.
-data Gap { before: Point, after: Point, width: Int }
+data ThinGap { before: Point, after: Point, width: Int }
 
-fn Gap.transposed(self) -> Gap {
-  Gap { ..self, before: @before.transposed(), after: @after.transposed() }
+fn ThinGap.transposed(self) -> ThinGap {
+  ThinGap { ..self, before: @before.transposed(), after: @after.transposed() }
 }
 
 // Returns the gap from each stone to the nearest on its right, if that's too thin.
-fn thin_gaps(stones: [Rect], mortar: Int) -> List<Gap> {
+fn thin_gaps(stones: [Rect], mortar: Int) -> List<ThinGap> {
   claim (result.size > 0) == has_thin_gap(stones, mortar)
 
   by_left = stones.sorted_by(stone => stone.left)
-  var gaps = List<Gap>()
+  var gaps = List<ThinGap>()
   for at, stone in stones {
     invariant (gaps.size > 0) == any done in stones[..at] {
       any next in stones { is_thin_gap(done, next, mortar) }
@@ -70,7 +70,7 @@ fn thin_gaps(stones: [Rect], mortar: Int) -> List<Gap> {
   gaps
 }
 
-fn thin_gap_after(stone: Rect, by_left: [Rect], mortar: Int) -> Gap? {
+fn thin_gap_after(stone: Rect, by_left: [Rect], mortar: Int) -> ThinGap? {
   proved require every later in 0..by_left.size {
     every earlier in 0..later { by_left[earlier].left <= by_left[later].left }
   }
@@ -82,7 +82,7 @@ fn thin_gap_after(stone: Rect, by_left: [Rect], mortar: Int) -> Gap? {
     (width, y) = (next.left - stone.right, max(stone.bottom, next.bottom))
     if 5 * width >= mortar { break }
     if y < min(stone.top, next.top) {
-      return Gap {
+      return ThinGap {
         before: Point { x: stone.right - 1, y },
         after: Point { x: next.left, y },
         width,
@@ -95,6 +95,6 @@ fn thin_gap_after(stone: Rect, by_left: [Rect], mortar: Int) -> Gap? {
 
 fn piece_at(pattern: Pattern, point: Point) -> Int {
   home = pattern.repeat.in_panel(point)
-  pattern.pieces.find_where(piece => piece.contains(Rect(home.x, home.y, 1, 1)))
+  pattern.drawn_pieces.find_where(piece => piece.contains(Rect(home.x, home.y, 1, 1)))
     else panic("a stone is drawn all over")
 }

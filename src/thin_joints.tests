@@ -93,7 +93,7 @@ test "any other fault is reported before a thin joint" with scenarios {
 
 // A good drawing, enlarged so that there's room for thin joints, after up to three slips. Each
 // square is a thousandth of a unit.
-fn slipped(seed: u32) -> Sketch {
+fn sketch_with_uneven_joints(seed: u32) -> Sketch {
   var rng = random.new(seed)
   good = samples.job(seed).scaled(5).drawing
   var sketch = good.sketch()
@@ -152,7 +152,7 @@ fn joins(sketch: Sketch) -> Bool {
 test "a drawing is too thin just if a walk over it finds a thin joint, and the thinnest is named" (
   seed: u32,
 ) with scenarios {
-  sketch = slipped(seed)
+  sketch = sketch_with_uneven_joints(seed)
   run = run_on(pattern_text(sketch), "units cm\nwall 0.001 0.001\nsliver 1\nlongest-joint 1")
   thin = crossings(sketch).filter(crossing => is_thin(crossing, sketch))
   if not joins(sketch) {
@@ -170,7 +170,9 @@ test "a drawing is too thin just if a walk over it finds a thin joint, and the t
 
 test "the slips lead to every kind of thin joint, and to some of exactly a fifth" {
   var kinds = Set<(Bool, Bool)>(), has_own_repeat = false, has_a_fifth = false
-  for sketch in List.filled_by(200, seed => slipped(u32(seed))).filter(each => joins(each)) {
+  for sketch in List
+      .filled_by(200, seed => sketch_with_uneven_joints(u32(seed)))
+      .filter(each => joins(each)) {
     thinnest = crossings(sketch).min_by(crossing => crossing.width) else continue
     if 5 * thinnest.width == sketch.mortar { has_a_fifth = true }
     if not is_thin(thinnest, sketch) { continue }

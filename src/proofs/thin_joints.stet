@@ -18,7 +18,7 @@ spec fn are_transposed(stones: [Rect], turned: [Rect]) -> Bool {
 }
 
 proof fn thin_gaps_are_joints(pattern: Pattern, stones: [Rect], turned: [Rect]) {
-  require every stone in stones { is_whole_stone(pattern.repeat, pattern.pieces, stone) }
+  require every stone in stones { is_whole_stone(pattern.repeat, pattern.drawn_pieces, stone) }
   require are_transposed(stones, turned)
   claim if has_thin_gap(stones, pattern.mortar) or has_thin_gap(turned, pattern.mortar) {
     has_thin_joint(pattern)
@@ -37,8 +37,8 @@ proof fn thin_gaps_are_joints(pattern: Pattern, stones: [Rect], turned: [Rect]) 
 }
 
 proof fn gap_is_a_joint(pattern: Pattern, stone: Rect, next: Rect) {
-  require is_whole_stone(pattern.repeat, pattern.pieces, stone)
-  require is_whole_stone(pattern.repeat, pattern.pieces, next)
+  require is_whole_stone(pattern.repeat, pattern.drawn_pieces, stone)
+  require is_whole_stone(pattern.repeat, pattern.drawn_pieces, next)
   claim if is_thin_gap(stone, next, pattern.mortar)
       or is_thin_gap(stone.transposed(), next.transposed(), pattern.mortar) {
     has_thin_joint(pattern)
@@ -57,11 +57,11 @@ proof fn gap_is_a_joint(pattern: Pattern, stone: Rect, next: Rect) {
 
 // The stones are whole, and cover all that's drawn within `mortar` of the panel.
 spec fn surround_panel(pattern: Pattern, stones: [Rect]) -> Bool {
-  (every stone in stones { is_whole_stone(pattern.repeat, pattern.pieces, stone) })
+  (every stone in stones { is_whole_stone(pattern.repeat, pattern.drawn_pieces, stone) })
     and every at: Spot {
       if 0 <= at.x < pattern.repeat.width + pattern.mortar
           and 0 <= at.y < pattern.repeat.height + pattern.mortar
-          and is_drawn(pattern.repeat, pattern.pieces, at) {
+          and is_drawn(pattern.repeat, pattern.drawn_pieces, at) {
         any stone in stones { holds(stone, at) }
       }
     }
@@ -70,17 +70,17 @@ spec fn surround_panel(pattern: Pattern, stones: [Rect]) -> Bool {
 proof fn stones_surround_panel(pattern: Pattern, area: Rect, stones: [Rect]) {
   require area.left <= 0, area.right == pattern.repeat.width + pattern.mortar
   require area.bottom <= 0, area.top == pattern.repeat.height + pattern.mortar
-  require every stone in stones { is_whole_stone(pattern.repeat, pattern.pieces, stone) }
+  require every stone in stones { is_whole_stone(pattern.repeat, pattern.drawn_pieces, stone) }
   require every point: Point {
     if covers(area, point) {
-      layers(stones, point) == Int(is_drawn(pattern.repeat, pattern.pieces, spot(point)))
+      layers(stones, point) == Int(is_drawn(pattern.repeat, pattern.drawn_pieces, spot(point)))
     }
   }
 
   claim surround_panel(pattern, stones)
 
   prove every at: Spot {
-    if holds(area, at) and is_drawn(pattern.repeat, pattern.pieces, at) {
+    if holds(area, at) and is_drawn(pattern.repeat, pattern.drawn_pieces, at) {
       any stone in stones { holds(stone, at) }
     }
   } by {

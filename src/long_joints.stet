@@ -1,4 +1,4 @@
-// Finds the joints that masons avoid.
+// Finds the vertical joints that are longer than the masons allow.
 import ./geometry { Rect }
 
 spec fn is_long(strip: Rect, longest: Int) -> Bool { strip.top - strip.bottom > longest }
