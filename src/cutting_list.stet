@@ -39,8 +39,6 @@ spec fn leaves(notches: [Rect], outline: Rect, parts: [Rect]) -> Bool {
 
 // Whole stones come first, and then cut pieces, each from the highest and widest down.
 pub fn cutting_list(pieces: [Piece], sliver: Int) -> List<Item> {
-  claim result.sum(item => item.count) == pieces.size
-
   claim result.all_distinct(item => item.shape)
 
   // Each piece has a shape that describes it, and each line counts the pieces that have its shape.

@@ -80,7 +80,7 @@ fn thin_gap_after(stone: Rect, by_left: [Rect], mortar: Int) -> ThinGap? {
   for index in by_left.partition_point(other => other.left <= stone.right)..by_left.size {
     next = by_left[index]
     (width, y) = (next.left - stone.right, max(stone.bottom, next.bottom))
-    if 5 * width >= mortar { break }
+    if not is_too_thin(width, mortar) { break }  // The rest are no nearer.
     if y < min(stone.top, next.top) {
       return ThinGap {
         before: Point { x: stone.right - 1, y },
@@ -92,6 +92,9 @@ fn thin_gap_after(stone: Rect, by_left: [Rect], mortar: Int) -> ThinGap? {
 
   none
 }
+
+// A joint has to be at least a fifth of `mortar`. Multiplying keeps the fifth from being rounded.
+fn is_too_thin(width: Int, mortar: Int) -> Bool { 5 * width < mortar }
 
 fn piece_at(pattern: Pattern, point: Point) -> Int {
   home = pattern.repeat.in_panel(point)

@@ -50,7 +50,11 @@ pub proof fn repeats_fold_alike(repeat: Repeat, a: Spot, b: Spot) {
   home = folded(repeat, b)
   folds_by_a_repeat(repeat, a)
   if is_repeat(repeat, minus(a, b)) {
+    // a is a repeat of b, and b is one of `home`, so a folds there too.
     repeats_combine(repeat, minus(a, b), minus(b, home))
     folds_to(repeat, a, home)
-  } else if folded(repeat, a) == home {}
+  } else if folded(repeat, a) == home {
+    // This can't be. Both would be repeats of `home`, and so of each other.
+    repeats_combine(repeat, minus(a, home), minus(b, home))
+  }
 }
