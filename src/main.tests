@@ -358,3 +358,18 @@ test "a reader that goes away ends the tool with 141" with scenarios {
     expect process.wait_for_exit(1m) == 141
   })
 }
+
+const readme: Str = embed "../README.md"
+const readme_pattern: Str = embed "../examples/running.pattern"
+const readme_wall: Str = embed "../examples/garden.wall"
+
+test "the README's example runs as it's shown" with scenarios {
+  shown = readme.replace("\n    ", "\n")
+  expect shown.contains(readme_pattern) and shown.contains(readme_wall)
+
+  plain = run_on(readme_pattern, readme_wall)
+  expect plain.exit_code == 0 and shown.contains(plain.stdout)
+
+  ordered = run_on(readme_pattern, readme_wall, "--order 5 --spare 5 --trim 10")
+  expect ordered.exit_code == 0 and shown.contains(ordered.stdout.trim_prefix(plain.stdout))
+}
