@@ -129,7 +129,8 @@ These are **proved** for every pattern, wall and offset:
   are marked as short.
 - The order counts exactly the whole stones and the plan's stones of each size, with their spares.
 
-Each step is proved by itself, and the proofs don't rule out a crash or a run that never ends.
+Each step is proved by itself, and much of the handing on between them is only tested. The proofs
+don't rule out a crash, or a run that never ends.
 
 The areas are **checked on every run**. The program stops before it prints anything if stone, mortar
 and openings don't add up to the wall, or if Laid, Waste and Spare don't add up to the order.

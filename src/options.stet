@@ -38,7 +38,6 @@ pub fn Options.read_offset(self) -> Point? {
 // Returns none if no order was asked for.
 pub fn Options.read_terms(self) -> Terms? {
   if @trim is not none and @order is none { fail BadInput { message: "--trim needs --order" } }
-
   if @spare is not none and @order is none { fail BadInput { message: "--spare needs --order" } }
 
   Terms {

@@ -6,7 +6,7 @@ import ./geometry { Point }
 import ./layout { Layout }
 import ./samples
 import ./trim { Trim }
-import ./yard { Kerf, AskedTrim }
+import ./yard { AskedTrim, Kerf }
 
 test "the order and its areas are the model's" (
   seed: u32,

@@ -96,8 +96,9 @@ fn Report.area_table(self) -> Text {
 }
 
 fn Report.long_joint_table(self) -> Text {
+  longest = length.text(@request.wall.limits.longest_joint)
   findings(
-    "Vertical joints longer than {length.text(@request.wall.limits.longest_joint)} {@request.units}",
+    "Vertical joints longer than {longest} {@request.units}",
     ["Length", "Foot on the wall", "In the panel"],
     @results.long_joints.map(joint => [
       length.text(joint.height()),
@@ -128,8 +129,9 @@ fn Report.order_table(self, ordered: Order) -> Text {
     ])
   }
 
+  kerf = length.text(ordered.terms.kerf)
   trim = ordered.terms.trim.map(extra => ", trim {length.text(extra)}") else ""
-  "Order ({@request.units}, kerf {length.text(ordered.terms.kerf)}{trim}, spare {ordered.terms.spare}%)\n"
+  "Order ({@request.units}, kerf {kerf}{trim}, spare {ordered.terms.spare}%)\n"
     + unicode.format_table(rows, [:right, :right, :right, :right, :right, :right])
 }
 

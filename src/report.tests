@@ -6,11 +6,11 @@ import ./corners { four_corners }
 import ./geometry { Rect }
 import ./grid { Described, Grid, uncut_squares }
 import ./inputs { pattern_text, wall_text }
-import ./long_joints { long_joints }
 import ./layout { Layout }
+import ./long_joints { long_joints }
 import ./order { Percent }
 import ./samples { Job }
-import ./yard { Kerf, AskedTrim }
+import ./yard { AskedTrim, Kerf }
 
 // Each of the job's squares is one unit, so the report has only whole numbers.
 fn run_job(job: Job, options: Str = "") -> CommandResult {

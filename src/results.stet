@@ -4,8 +4,8 @@ import ./corners { four_corners }
 import ./cut { Cut, are_cuts_of, cuts_of }
 import ./cutting_list { Item, cutting_list }
 import ./geometry { Point, Rect }
-import ./long_joints { long_joints }
 import ./layout { Layout, is_within_its_stone }
+import ./long_joints { long_joints }
 import ./offset { best_offset }
 import ./order { Order, Terms, orders_all }
 import ./pattern { Pattern, has_size_of }

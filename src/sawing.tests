@@ -4,7 +4,7 @@ import ./geometry { Rect }
 import ./layout { Layout }
 import ./samples
 import ./trim { Trim }
-import ./yard { Kerf, AskedTrim }
+import ./yard { AskedTrim, Kerf }
 
 test "the plan is the model's" (seed: u32, kerf: Kerf, most: AskedTrim) {
   (job, trim) = (samples.job(seed), each(0, most))

@@ -7,14 +7,17 @@ import ./inputs { first_piece_line, pattern_text, running_bond, split_bond, two_
 import ./length
 import ./samples { Sketch, squares_of }
 
-// The split bond, with another width for the piece that reaches the panel's edge if it's 100 wide.
-fn parted_bond(width: Str) -> Text { split_bond.replace("piece 200 0 100", "piece 200 0 {width}") }
+// Gives the second piece another width. It has to be 100 to reach the panel's edge.
+fn split_bond_with(width: Str) -> Text {
+  split_bond.replace("piece 200 0 100", "piece 200 0 {width}")
+}
 
 test "a piece that stops a hair short of the panel's edge is refused" with scenarios {
-  expect run_on(parted_bond("99.999"), two_courses, each("", "--offset 0 0 --order 5")) == refusal(
-    "p:5: the joint between the pieces on lines 5 and 6 is too thin: "
-      + "0.001 is less than a fifth of 'mortar'; check the pieces, and 'mortar' on line 4"
-  )
+  expect run_on(split_bond_with("99.999"), two_courses, each("", "--offset 0 0 --order 5"))
+    == refusal(
+      "p:5: the joint between the pieces on lines 5 and 6 is too thin: "
+        + "0.001 is less than a fifth of 'mortar'; check the pieces, and 'mortar' on line 4"
+    )
 }
 
 test "so is a stone that nearly touches its own repeat" with scenarios {
@@ -62,17 +65,18 @@ test "a joint of exactly a fifth of the mortar is accepted" with scenarios {
     Sawing plan: none
 
     """
-  expect run_on(parted_bond("98"), wall, "--offset 0 0 --order 5 --trim 10") == printed(expected)
+  expect run_on(split_bond_with("98"), wall, "--offset 0 0 --order 5 --trim 10")
+    == printed(expected)
 }
 
 test "the fifth isn't rounded either way" with scenarios {
   (width, mortar) = each(("98.001", "10"), ("98", "10.001"))
-  pattern = parted_bond(width).replace("mortar 10", "mortar {mortar}")
+  pattern = split_bond_with(width).replace("mortar 10", "mortar {mortar}")
   expect run_on(pattern, two_courses).stderr.contains("too thin")
 }
 
 test "any other fault is reported before a thin joint" with scenarios {
-  thin = parted_bond("99.999")
+  thin = split_bond_with("99.999")
   expect run_on(thin.replace("190 140", "90 140"), two_courses)
     == refusal("p:4: the gap at 100, 0 is wider and taller than this; is a piece missing?")
   for (wall, options) in [
